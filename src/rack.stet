@@ -1,0 +1,51 @@
+// The room rack: which booking or repair holds which room on which nights.
+import time
+
+// A night is named by the day number of the date on which it begins.
+pub type Night = time.DayNumber
+
+pub data Room { number: Text, kind: Text }
+pub type Status = expected | in_house | departed | repair
+
+// A booking or a repair. It holds its room from `start` until the morning of `end`. `room` is a
+// position in the rack's rooms, and a repair's `guest` is empty.
+pub data Slip { guest: Text, room: Size, start: Night, end: Night, status: Status }
+  where start < end
+
+pub fn Slip.covers(self, night: Int) -> Bool { @start <= night < @end }
+pub fn Slip.overlaps(self, other: Slip) -> Bool { @start < other.end and other.start < @end }
+pub fn Slip.clashes(self, other: Slip) -> Bool { @room == other.room and @overlaps(other) }
+
+pub type Rack { pub readonly rooms: List<Room>, pub readonly slips: List<Slip> }
+  claim is_sound(@rooms, @slips)
+
+// Every slip is in a room that exists, and no two clash.
+spec fn is_sound(rooms: [Room], slips: [Slip]) -> Bool {
+  (every slip in slips { slip.room < rooms.size }) and every i in 0..slips.size {
+    every j in 0..i { not slips[i].clashes(slips[j]) }
+  }
+}
+
+// The same rule in a guest's words, and without the help of `clashes`.
+pub proof fn no_room_is_held_twice(rack: Rack, i: Size, j: Size, night: Int) {
+  require i < rack.slips.size and j < rack.slips.size and i != j
+  require rack.slips[i].start <= night < rack.slips[i].end
+  require rack.slips[j].start <= night < rack.slips[j].end
+  claim rack.slips[i].room != rack.slips[j].room
+}
+
+// Returns none if two slips clash, or one is in a room that doesn't exist.
+pub fn Rack.of(rooms: [Room], slips: [Slip]) -> Rack? {
+  claim (result is not none) == is_sound(rooms, slips)
+  claim if result is some(rack) { rack.rooms == rooms and rack.slips == slips }
+
+  for i, slip in slips {
+    if slip.room >= rooms.size or slips[..i].any(other => slip.clashes(other)) { return none }
+  }
+
+  Rack { rooms: copy rooms, slips: copy slips }
+}
+
+pub fn Rack.slip_at(self, room: Int, night: Int) -> read Slip? {
+  @slips.first_where(slip => slip.room == room and slip.covers(night))
+}
