@@ -1,0 +1,1 @@
+# files: legacy/front_desk.py

@@ -1,0 +1,69 @@
+"""The Python side of desk.stet, which translates between Stet's values and the front desk's."""
+from datetime import date
+
+import front_desk
+from stet import NightReport, Operation, Refusal, Reply, Slip, Status, View
+
+EPOCH = date(1970, 1, 1).toordinal()
+
+
+def night(day):
+    return day.toordinal() - EPOCH
+
+
+def open_slips(desk):
+    return [
+        slip
+        for slip in desk.rack
+        if slip.end > desk.today or slip.status == front_desk.IN_HOUSE
+    ]
+
+
+def carry_out(desk, operation):
+    match operation:
+        case Operation.book(guest, kind, arrival, nights):
+            return Reply.in_room(desk.book(guest, kind, arrival, nights).number)
+        case Operation.extend(guest, nights):
+            return Reply.in_room(desk.extend(guest, nights).number)
+        case Operation.check_in(guest):
+            return Reply.in_room(desk.check_in(guest).number)
+        case Operation.departures:
+            return Reply.checked_out(desk.check_out_due())
+        case Operation.close:
+            return Reply.closed(NightReport(*desk.close_night()))
+        case Operation.cancel(guest):
+            desk.cancel(guest)
+        case Operation.repair(room, start, nights):
+            desk.repair(room, start, nights)
+        case Operation.check_out(guest):
+            desk.check_out(guest)
+        case Operation.clean(room):
+            desk.clean(room)
+        case Operation.housekeeping:
+            desk.clean_all()
+        case _:
+            raise NotImplementedError(operation)
+    return Reply.done
+
+
+class Desk:
+    def __init__(self, desk):
+        self.desk = desk
+        self.positions = {room: position for position, room in enumerate(desk.rooms)}
+
+    @staticmethod
+    def open(rooms, today):
+        return Desk(front_desk.FrontDesk(rooms, today))
+
+    def apply(self, operation):
+        try:
+            return carry_out(self.desk, operation)
+        except front_desk.Refused as refusal:
+            return Reply.refused(Refusal(refusal.reason))
+
+    def view(self, history):
+        slips = [
+            Slip(s.guest, self.positions[s.room], night(s.start), night(s.end), Status(s.status))
+            for s in (self.desk.rack if history else open_slips(self.desk))
+        ]
+        return View(night(self.desk.today), slips, [room.dirty for room in self.desk.rooms])

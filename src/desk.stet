@@ -1,0 +1,59 @@
+// The Python front desk, as Stet sees it. desk.py answers the port by calling legacy/front_desk.py.
+import time
+import ./rack { Night, Room, Slip }
+
+pub type NightCount = Int where it >= 1
+
+pub type Operation =
+  | book(guest: Text, kind: Text, arrival: time.Date, nights: NightCount)
+  | extend(guest: Text, nights: NightCount)
+  | cancel(guest: Text)
+  | repair(room: Text, start: time.Date, nights: NightCount)
+  | check_in(guest: Text)
+  | check_out(guest: Text)
+  | departures
+  | clean(room: Text)
+  | housekeeping
+  | close
+
+// The cases are named as the Python module names its reasons.
+pub table Refusal | message: Str {
+  no_room         | "it clashes with a booking or a repair"
+  unknown_guest   | "there's no open booking in that name"
+  unknown_room    | "there's no such room"
+  unknown_kind    | "there's no such kind of room"
+  name_taken      | "there's already an open booking in that name"
+  in_the_past     | "that night is over"
+  off_calendar    | "that goes past the end of the calendar"
+  not_due         | "the guest isn't due today"
+  already_in      | "the guest has already checked in"
+  not_in          | "the guest hasn't checked in"
+  room_occupied   | "the last guest hasn't left the room"
+  room_dirty      | "the room hasn't been cleaned"
+}
+
+// `overdue` are the guests who were due to leave, and whom the close had to check out.
+pub data NightReport { rooms_sold: Size, no_shows: List<Text>, overdue: List<Text> }
+
+pub type Reply =
+  | done
+  | in_room(number: Text)
+  | checked_out(guests: List<Text>)
+  | closed(report: NightReport)
+  | refused(reason: Refusal)
+
+// `dirty` has an entry for each room.
+pub data View { today: Night, slips: List<Slip>, dirty: List<Bool> }
+
+pub foreign type Desk
+
+pub port Desks {
+  Desk.open(rooms: [Room], today: time.Date) -> Desk
+
+  // Carries out an operation with the module's own room assignment.
+  Desk.apply(edit self, operation: Operation) -> Reply
+
+  // The slips are in the order that they were made. Without `history`, they leave out guests who
+  // have left and repairs that are over.
+  Desk.view(self, history: Bool) readonly -> View
+}
