@@ -1,0 +1,128 @@
+// Reads a script: the hotel's rooms and opening date, and then one desk operation on each line.
+import time
+import ./desk { NightCount, Operation }
+import ./rack { Room }
+
+// `text` is the line's words, without its comment.
+pub data Step { line: Int, text: Text, operation: Operation }
+pub data Script { opening: time.Date, rooms: List<Room>, steps: List<Step> }
+
+pub data Mistake { line: Int, message: Text }
+type Problem { message: Text }
+
+// How each line is written, for the message about one that isn't.
+const forms: List<Text> = [
+  "open DATE",
+  "rooms KIND NUMBER...",
+  "book GUEST KIND DATE NIGHTS",
+  "extend GUEST NIGHTS",
+  "cancel GUEST",
+  "repair ROOM DATE NIGHTS",
+  "checkin GUEST",
+  "checkout GUEST",
+  "departures",
+  "clean ROOM",
+  "housekeeping",
+  "close",
+]
+
+fn parse_date(word: Str) -> time.Date {
+  // Python's calendar has no year 0.
+  if time.Date.parse(word) is some(date) and date.year >= 1 { return date }
+  fail Problem { message: "expected a date such as 2027-01-04, but found {word}" }
+}
+
+fn parse_nights(word: Str) -> NightCount {
+  if word.parse_digits(10) is some(count) and count >= 1 { return count }
+  fail Problem { message: "expected a number of nights, from 1 up, but found {word}" }
+}
+
+fn misspelled(verb: Str) -> Problem {
+  match forms.first_where(form => form.cut(' ').0 == verb) {
+    some(form) => Problem { message: "expected `{form}`" }
+    none => Problem { message: "there's no operation named {verb}" }
+  }
+}
+
+fn parse_operation(words: [Str]) -> Operation {
+  require words.size > 0
+
+  match words {
+    ["book", guest, kind, date, nights] =>
+      :book(guest, kind, parse_date(date), parse_nights(nights))
+    ["extend", guest, nights] => :extend(guest, parse_nights(nights))
+    ["cancel", guest] => :cancel(guest)
+    ["repair", room, date, nights] => :repair(room, parse_date(date), parse_nights(nights))
+    ["checkin", guest] => :check_in(guest)
+    ["checkout", guest] => :check_out(guest)
+    ["departures"] => :departures
+    ["clean", room] => :clean(room)
+    ["housekeeping"] => :housekeeping
+    ["close"] => :close
+    else => fail misspelled(words[0])
+  }
+}
+
+// A script as far as it has been read.
+type Draft { opening: time.Date? = none, rooms: List<Room> = [], steps: List<Step> = [] }
+
+fn Draft.add_rooms(edit self, kind: Str, numbers: [Str]) {
+  if not @steps.is_empty() {
+    fail Problem { message: "`rooms` has to come before any operation" }
+  }
+
+  for number in numbers {
+    if @rooms.any(room => room.number == number) {
+      fail Problem { message: "room {number} is listed twice" }
+    }
+
+    @rooms.push(Room { number, kind })
+  }
+}
+
+fn Draft.add_line(edit self, line: Int, bytes: [u8]) {
+  content = bytes.cut('#').0.utf8() else fail Problem { message: "this isn't UTF-8" }
+  words = content.words().list()
+  text = words.join(" ")
+  if text.char_list().any(char => char.is_unsafe_to_print()) {
+    fail Problem { message: "this has a control character" }
+  }
+
+  match words {
+    [] => {}
+    ["open", date] => {
+      if @opening is not none { fail Problem { message: "the hotel is already open" } }
+      @opening = parse_date(date)
+    }
+    ["rooms", kind, _, ..] => @add_rooms(kind, words[2..])
+    else => {
+      operation = parse_operation(words)
+      @require_hotel()
+      @steps.push(Step { line, text, operation })
+    }
+  }
+}
+
+fn Draft.require_hotel(self) {
+  if @opening is none or @rooms.is_empty() {
+    fail Problem { message: "a script begins with `open DATE` and `rooms KIND NUMBER...`" }
+  }
+}
+
+pub fn parse(source: [u8]) -> Script {
+  var draft = Draft {}, line = 0
+  byte_order_mark: [u8; 3] = [0xef, 0xbb, 0xbf]
+  {
+    for bytes in (source.strip_prefix(byte_order_mark) else source).split('\n') {
+      line += 1
+      draft.add_line(line, bytes)
+    }
+
+    draft.require_hotel()
+  } catch problem {
+    fail Mistake { line, message: problem.message }
+  }
+
+  opening = draft.opening else panic("require_hotel saw an opening date")
+  Script { opening, rooms: draft.rooms, steps: draft.steps }
+}
