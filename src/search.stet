@@ -1,0 +1,152 @@
+// Finds rooms for bookings that clash, by moving guests who haven't arrived.
+//
+// It places the guests in order of arrival, tries the least disturbing room first, and backs up at
+// a dead end. It only says no if there's no way. Without repairs in the future it never meets a
+// dead end. With them the problem is NP-complete, so it looks ahead, and may still have to give up.
+import ./rack { Slip }
+
+// This is about a second's work. It's a count and not a time, so that a script always ends the
+// same.
+const max_dead_ends = 100_000
+
+pub type GaveUp {}
+
+// A run of nights on which a room is free. `start` rises as stays are placed in it.
+type Opening { room: Size, start: Int, end: Int }
+
+fn Opening.fits(self, stay: Slip) -> Bool { @start <= stay.start and stay.end <= @end }
+
+// Returns a room for each slip, so that none clash. Only expected guests in `rooms` are moved, and
+// only among `rooms`. The slips in other rooms are left out of account.
+pub fn find_rooms(rooms: [Size], slips: [Slip], patience: Int = max_dead_ends) -> List<Size>? {
+  var openings = List<Opening>(), movable = List<Size>()
+  for room in rooms {
+    pinned = slips.filter(slip => slip.room == room and slip.status != :expected)
+    openings.append(try openings_between(room, pinned))
+  }
+
+  for at, slip in slips {
+    if slip.status == :expected and rooms.has(slip.room) { movable.push(at) }
+  }
+
+  movable.sort_by(at => slips[at].start)
+  var moved = copy slips
+  for index, room in try solve(openings, movable.map(at => slips[at]), patience) {
+    moved[movable[index]].room = room
+  }
+
+  undo_needless_moves(slips, edit moved)
+  moved.map(slip => slip.room)
+}
+
+// Returns none if the pinned slips clash with each other.
+fn openings_between(room: Size, pinned: [Slip]) -> List<Opening>? {
+  var openings = List<Opening>(), start = Int.min_value()
+  for slip in pinned.sorted_by(slip => slip.start) {
+    if slip.start < start { return none }
+    openings.push(Opening { room, start, end: slip.start })
+    start = slip.end
+  }
+
+  openings + [Opening { room, start, end: Int.max_value() }]
+}
+
+// The search's place at one stay: the openings that it found, and which it has yet to try.
+type Level { openings: List<Opening>, untried: List<Size> }
+
+// Returns a room for each of the stays, which are in order of arrival.
+fn solve(openings: [Opening], stays: [Slip], patience: Int) -> List<Size>? {
+  last_arrival = stays.last()?.start else return []
+  if not has_hope(openings, stays, last_arrival) { return none }
+
+  var levels: List<Level> = [Level { openings: copy openings, untried: choices(openings, stays) }]
+  var rooms = List<Size>(), seen = Set<(Size, List<(Int, Int)>)>(), dead_ends = 0
+  loop {
+    stay = stays[rooms.size]
+    edit level = levels[rooms.size]
+    some(choice) = level.untried.pop() else {
+      _ = levels.pop()
+      _ = try rooms.pop()
+      continue
+    }
+
+    room = level.openings[choice].room
+    rest = stays[rooms.size + 1..]
+    next = rest.first() else return rooms + [room]
+
+    var left = copy level.openings
+    left[choice].start = stay.end
+    left.retain(opening => max(opening.start, next.start) < opening.end)
+
+    // Later stays can't tell rooms apart, so a shape that was a dead end once is one again.
+    shape = left.map(opening => (max(opening.start, next.start), opening.end)).sorted()
+    if seen.add((rest.size, shape)) and has_hope(left, rest, stay.end) {
+      rooms.push(room)
+      untried = choices(left, rest)
+      levels.push(Level { openings: left, untried })
+    } else {
+      dead_ends += 1
+      if dead_ends > patience { fail GaveUp {} }
+    }
+  }
+}
+
+// Returns the positions of the openings to try for the first of the stays, with the best one last.
+fn choices(openings: [Opening], stays: [Slip]) -> List<Size> {
+  stay = stays[0]
+  var displaced = Map<Size, Int>(), fitting = List<Size>()
+  for later in stays[1..] {
+    if later.start >= stay.end { break }
+    displaced.increment(later.room)
+  }
+
+  for at, opening in openings {
+    if opening.fits(stay) { fitting.push(at) }
+  }
+
+  fitting.sort_by(at => (displaced.get(openings[at].room) else 0, openings[at].room != stay.room))
+
+  // Openings that end together fit the same later stays, so one of them is enough to try.
+  var ends = Set<Int>()
+  fitting.filter(at => ends.add(openings[at].end)).reversed()
+}
+
+// Looks at each night up to `last_night` by itself. False means that the stays can't be placed.
+fn has_hope(openings: [Opening], stays: [Slip], last_night: Int) -> Bool {
+  var present = List<Slip>()
+  for at, stay in stays {
+    present.push(stay)
+    if stays.get(at + 1)?.start == stay.start { continue }
+    present.retain(other => other.end > stay.start)
+    if not each_has_an_opening(openings, present) { return false }
+    if stay.start > last_night { break }
+  }
+
+  true
+}
+
+// The stays share a night, so each needs an opening of its own. They're in order of arrival, so
+// it's never a mistake to give each the one that ends soonest.
+fn each_has_an_opening(openings: [Opening], stays: [Slip]) -> Bool {
+  var free = openings.sorted_by(opening => opening.end)
+  for stay in stays {
+    at = free.find_where(opening => opening.fits(stay)) else return false
+    _ = free.remove(at)
+  }
+
+  true
+}
+
+// The search may move a guest out of the way of someone who then goes elsewhere.
+fn undo_needless_moves(before: [Slip], edit moved: List<Slip>) {
+  var is_settled = false
+  while not is_settled {
+    is_settled = true
+    for at, slip in before {
+      if moved[at].room != slip.room and not moved.any(other => other.clashes(slip)) {
+        moved[at].room = slip.room
+        is_settled = false
+      }
+    }
+  }
+}

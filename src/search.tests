@@ -1,0 +1,99 @@
+import random
+import ./rack { Rack, Room, Status }
+
+type SmallRoom = Int where 0 <= it <= 2
+type SmallNight = Int where 0 <= it <= 5
+type Length = Int where 1 <= it <= 4
+data Wish { room: SmallRoom, start: SmallNight, nights: Length, status: Status }
+
+fn share_a_night(a: Slip, b: Slip) -> Bool {
+  for night in a.start..a.end {
+    if b.start <= night < b.end { return true }
+  }
+
+  false
+}
+
+// The model: tries every room for every expected guest.
+fn can_place(room_count: Int, placed: [Slip], rest: [Slip]) -> Bool {
+  next = rest.first() else return true
+  for room in 0..room_count {
+    if room != next.room and next.status != :expected { continue }
+    if placed.any(other => other.room == room and share_a_night(other, next)) { continue }
+    if can_place(room_count, placed + [Slip { ..next, room }], rest[1..]) { return true }
+  }
+
+  false
+}
+
+// Returns whether there was a way.
+fn check_against_model(room_count: Size, slips: [Slip]) -> Bool {
+  found = find_rooms(List.filled_by(room_count, at => Size(at)), slips)
+  pinned_first = slips.sorted_by(slip => (slip.status == :expected, slip.start))
+  expect (found is not none) == can_place(room_count, [], pinned_first)
+  rooms = found else return false
+
+  moved = List.filled_by(slips.size, at => Slip { ..slips[at], room: rooms[at] })
+  hotel = List.filled(room_count, Room { number: "", kind: "" })
+  expect Rack.of(hotel, moved) is not none
+  if Rack.of(hotel, slips) is not none { expect moved == slips }
+  for at, slip in slips {
+    if rooms[at] == slip.room { continue }
+    expect slip.status == :expected
+    expect moved.any(other => other.room == slip.room and share_a_night(other, slip))
+  }
+
+  true
+}
+
+test "agrees with trying every room" (wishes: List<Wish>) {
+  slips = wishes.map(wish => Slip {
+    guest: "",
+    room: wish.room,
+    start: wish.start,
+    end: wish.start + wish.nights,
+    status: wish.status,
+  })
+
+  _ = check_against_model(3, slips)
+}
+
+// Generated lists are mostly overbooked or easy. These are nearly full, and have a repair in each
+// room, so many fail with no night overbooked, and some lead the search into a dead end.
+test "agrees with trying every room, in a tight hotel" {
+  var rng = random.new(1), solved = 0, unsolved = 0, with_dead_end = 0
+  for _ in 0..1500 {
+    var slips = List<Slip>()
+    for at in 0..24 {
+      start = rng.below(8)
+      is_repair = at < 4
+      slip = Slip {
+        guest: "",
+        room: at % 4,
+        start,
+        end: start + 1 + rng.below(if is_repair { 2 } else { 5 }),
+        status: if is_repair { :repair } else { :expected },
+      }
+
+      with_it = slips + [slip]
+      if with_it.all(one => with_it.count(other => other.covers(one.start)) <= 4) {
+        slips.push(slip)
+      }
+    }
+
+    if check_against_model(4, slips) { solved += 1 } else { unsolved += 1 }
+    _ = find_rooms([0, 1, 2, 3], slips, patience: 0) catch _ { with_dead_end += 1 }
+  }
+
+  expect solved > 100 and unsolved > 100 and with_dead_end > 20
+}
+
+test "without repairs, there's never a dead end" (wishes: List<Wish>) {
+  slips = wishes.map(wish => {
+    start = if wish.status == :in_house { 0 } else { wish.start }
+    status: Status = if wish.status == :in_house { :in_house } else { :expected }
+    Slip { guest: "", room: wish.room, start, end: start + wish.nights, status }
+  })
+
+  _ = find_rooms([0, 1, 2], slips, patience: 0)
+}
