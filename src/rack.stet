@@ -49,3 +49,23 @@ pub fn Rack.of(rooms: [Room], slips: [Slip]) -> Rack? {
 pub fn Rack.slip_at(self, room: Int, night: Int) -> read Slip? {
   @slips.first_where(slip => slip.room == room and slip.covers(night))
 }
+
+pub fn Rack.rooms_of_kind(self, kind: Str) -> List<Size> {
+  claim every room in result { room < @rooms.size and @rooms[room].kind == kind }
+
+  var found = List<Size>()
+  for at, room in @rooms {
+    if room.kind == kind { found.push(at) }
+  }
+
+  found
+}
+
+// All that a reshuffle may do to a slip: give an expected guest another room of the same kind.
+pub fn Slip.may_become(self, moved: Slip, rooms: [Room]) -> Bool {
+  moved == Slip { ..self, room: moved.room }
+    and (moved.room == @room or @status == :expected)
+    and @room < rooms.size
+    and moved.room < rooms.size
+    and rooms[moved.room].kind == rooms[@room].kind
+}
