@@ -69,3 +69,36 @@ pub fn Slip.may_become(self, moved: Slip, rooms: [Room]) -> Bool {
     and moved.room < rooms.size
     and rooms[moved.room].kind == rooms[@room].kind
 }
+
+// Two rooms, and the nights on which they would trade guests.
+pub data Trade { first: Size, second: Size, start: Int, end: Int }
+
+fn Trade.involves(self, slip: Slip) -> Bool {
+  (slip.room == @first or slip.room == @second) and slip.start < @end and @start < slip.end
+}
+
+fn Trade.applied_to(self, slip: Slip) -> Slip {
+  if not @involves(slip) { return slip }
+  Slip { ..slip, room: if slip.room == @first { @second } else { @first } }
+}
+
+// Returns none if the trade would split a stay, change anyone's kind of room, or move anything
+// but an expected guest. Otherwise it can't cause a clash, so there's no need to look for one.
+pub fn Rack.traded(self, trade: Trade) -> Rack? {
+  require trade.first < @rooms.size and trade.second < @rooms.size
+  claim if result is some(rack) { @may_become(rack) }
+
+  if @rooms[trade.first].kind != @rooms[trade.second].kind { return none }
+  for slip in @slips {
+    can_move = slip.status == :expected and trade.start <= slip.start and slip.end <= trade.end
+    if trade.involves(slip) and not can_move { return none }
+  }
+
+  Rack { rooms: copy @rooms, slips: @slips.map(slip => trade.applied_to(slip)) }
+}
+
+pub spec fn Rack.may_become(self, moved: Rack) -> Bool {
+  moved.rooms == @rooms
+    and moved.slips.size == @slips.size
+    and every at, slip in @slips { slip.may_become(moved.slips[at], @rooms) }
+}
