@@ -2,7 +2,9 @@
 from datetime import date
 
 import front_desk
-from stet import NightReport, Operation, Refusal, Reply, Slip, Status, View
+from stet import (
+    Assigner, NightReport, Operation, Refusal, Reply, Request, Slip, Status, Verdict, View,
+)
 
 EPOCH = date(1970, 1, 1).toordinal()
 
@@ -17,6 +19,35 @@ def open_slips(desk):
         for slip in desk.rack
         if slip.end > desk.today or slip.status == front_desk.IN_HOUSE
     ]
+
+
+def reassign(desk, positions):
+    for slip, position in zip(open_slips(desk), positions, strict=True):
+        slip.room = desk.rooms[position]
+
+
+class ReshufflingDesk(front_desk.FrontDesk):
+    """The old desk, with its three assignment methods handed over to Stet."""
+
+    place = None  # Stet's callback, while an operation runs.
+
+    def ask(self, request):
+        verdict, positions = self.place(request)
+        if verdict != Verdict.placed:
+            raise front_desk.Refused(verdict.value)
+        return positions
+
+    def room_for_booking(self, guest, kind, start, end):
+        *positions, own = self.ask(Request.book(guest, kind, night(start), night(end)))
+        reassign(self, positions)
+        return self.rooms[own]
+
+    def make_way_for_extension(self, slip, end):
+        reassign(self, self.ask(Request.extend(open_slips(self).index(slip), night(end))))
+
+    def make_way_for_repair(self, room, start, end):
+        *positions, _ = self.ask(Request.repair(self.rooms.index(room), night(start), night(end)))
+        reassign(self, positions)
 
 
 def carry_out(desk, operation):
@@ -52,14 +83,21 @@ class Desk:
         self.positions = {room: position for position, room in enumerate(desk.rooms)}
 
     @staticmethod
-    def open(rooms, today):
-        return Desk(front_desk.FrontDesk(rooms, today))
+    def open(rooms, today, assigner):
+        kind = front_desk.FrontDesk if assigner == Assigner.legacy else ReshufflingDesk
+        return Desk(kind(rooms, today))
 
-    def apply(self, operation):
+    def apply(self, operation, place):
+        self.desk.place = place
         try:
             return carry_out(self.desk, operation)
         except front_desk.Refused as refusal:
             return Reply.refused(Refusal(refusal.reason))
+        finally:
+            self.desk.place = None
+
+    def reassign(self, rooms):
+        reassign(self.desk, rooms)
 
     def view(self, history):
         slips = [

@@ -1,5 +1,6 @@
 // The Python front desk, as Stet sees it. desk.py answers the port by calling legacy/front_desk.py.
 import time
+import ./assign { Request, Verdict }
 import ./rack { Night, Room, Slip }
 
 pub type NightCount = Int where it >= 1
@@ -16,9 +17,10 @@ pub type Operation =
   | housekeeping
   | close
 
-// The cases are named as the Python module names its reasons.
+// The cases are named as the Python side names its reasons.
 pub table Refusal | message: Str {
   no_room         | "it clashes with a booking or a repair"
+  gave_up         | "the search for a reshuffle gave up"
   unknown_guest   | "there's no open booking in that name"
   unknown_room    | "there's no such room"
   unknown_kind    | "there's no such kind of room"
@@ -45,13 +47,27 @@ pub type Reply =
 // `dirty` has an entry for each room.
 pub data View { today: Night, slips: List<Slip>, dirty: List<Bool> }
 
+// Who assigns a desk's rooms: the Python module itself, or this program.
+pub table Assigner | title: Str {
+  legacy           | "Old desk"
+  reshuffling      | "New desk"
+}
+
 pub foreign type Desk
 
 pub port Desks {
-  Desk.open(rooms: [Room], today: time.Date) -> Desk
+  Desk.open(rooms: [Room], today: time.Date, assigner: Assigner) -> Desk
 
-  // Carries out an operation with the module's own room assignment.
-  Desk.apply(edit self, operation: Operation) -> Reply
+  // Where a legacy desk would assign a room, a reshuffling one calls `place`. That answers with a
+  // room for each slip of the view without history, and then one for the new slip, if there is one.
+  Desk.apply(
+    edit self,
+    operation: Operation,
+    place: nonblocking fn(Request) -> (Verdict, List<Size>),
+  ) -> Reply
+
+  // Takes a room for each slip of the view without history.
+  Desk.reassign(edit self, rooms: [Size])
 
   // The slips are in the order that they were made. Without `history`, they leave out guests who
   // have left and repairs that are over.

@@ -1,0 +1,105 @@
+// A hotel at work: a Python desk, and its rack as Stet last saw it. Nothing is proved about Python,
+// so the rack is read back and checked after every operation.
+import time
+import ./assign
+import ./desk { Assigner, Desk, Operation, Reply }
+import ./gaps
+import ./rack { Night, Rack, Room }
+
+// `rack` leaves out guests who have left and repairs that are over.
+pub type Hotel {
+  desk: Desk,
+  pub readonly assigner: Assigner,
+  pub readonly rack: Rack,
+  pub readonly today: Night,
+  pub readonly dirty: List<Bool>,
+}
+
+pub data Move { guest: Text, from: Text, to: Text }
+pub data Outcome { reply: Reply, moves: List<Move> }
+
+// The ways in which a bug in the Python could break a rule.
+pub table Fault | message: Str {
+  clash         | "the Python desk has double-booked a room"
+  moved_guest   | "the Python desk has moved a guest who had checked in"
+  ignored_plan  | "the Python desk didn't keep the rooms that it was given"
+}
+
+pub fn Hotel.open(rooms: [Room], opening: time.Date, assigner: Assigner) -> Hotel {
+  Hotel {
+    desk: Desk.open(rooms, opening, assigner),
+    assigner,
+    rack: Rack.of(rooms, []) else panic("an empty rack has no clash"),
+    today: opening.day_number(),
+    dirty: List.filled(rooms.size, false),
+  }
+}
+
+pub fn Hotel.apply(edit self, operation: Operation) -> Outcome {
+  var plan = copy @rack, was_asked = false
+  reply = @desk.apply(operation, request => {
+    was_asked = true
+    verdict = assign.place(edit plan, request)
+    (verdict, plan.slips.map(slip => slip.room))
+  })
+
+  moves = if was_asked {
+    @follow(plan)
+  } else {
+    @read_back()
+    []
+  }
+
+  if reply is :closed(_) and @assigner == :reshuffling {
+    return Outcome { reply, moves: @close_gaps() }
+  }
+
+  Outcome { reply, moves }
+}
+
+// The rack with every night that has been worked.
+pub fn Hotel.history(self) -> Rack {
+  Rack.of(@rack.rooms, @desk.view(true).slips) else fail Fault.clash
+}
+
+fn Hotel.close_gaps(edit self) -> List<Move> {
+  var plan = copy @rack
+  gaps.close(edit plan, @today)
+  @desk.reassign(plan.slips.map(slip => slip.room))
+  @follow(plan)
+}
+
+// Checks that the desk now has exactly the rack that was planned, and returns who has moved.
+fn Hotel.follow(edit self, plan: Rack) -> List<Move> {
+  claim if succeeds { @rack.slips == plan.slips }
+
+  var moves = List<Move>()
+  for at, was in @rack.slips {
+    room = plan.slips[at].room
+    if room == was.room { continue }
+    moves.push(Move {
+      guest: was.guest,
+      from: plan.rooms[was.room].number,
+      to: plan.rooms[room].number,
+    })
+  }
+
+  @read_back()
+  if @rack.slips != plan.slips { fail Fault.ignored_plan }
+  moves
+}
+
+fn Hotel.read_back(edit self) {
+  view = @desk.view(false)
+  now = Rack.of(@rack.rooms, view.slips) else fail Fault.clash
+  for was in @rack.slips {
+    if was.status != :in_house { continue }
+    if now.slips.any(slip => slip.guest == was.guest and slip.room != was.room) {
+      fail Fault.moved_guest
+    }
+  }
+
+  @rack = now
+  @today = view.today
+  @dirty = view.dirty
+}
