@@ -1,0 +1,81 @@
+import random
+import ./transcript
+
+fn compared(operations: Str) -> Comparison {
+  compare(script.parse("open 1970-01-01\nrooms twin 1 2\n{operations}"))
+}
+
+test "desks that never reshuffle never part" {
+  comparison = compared("book A twin 1970-01-01 1\ncheckin B\ncheckin A\nclose")
+  expect comparison.parting is none and comparison.disagreements.is_empty()
+  expect comparison.tallies.legacy == comparison.tallies.new
+}
+
+test "the racks can part before any answer does" {
+  comparison = compared("""
+    book A twin 1970-01-01 2
+    book B twin 1970-01-01 3
+    book C twin 1970-01-04 1
+    checkin A
+    checkin B
+    close
+    book D twin 1970-01-03 2
+    repair 1 1970-01-09 1
+    extend B 1
+    """)
+  expect comparison.parting?.exchange.step.line == 8
+  expect comparison.first_disagreement?.exchange.step.line == 9
+  expect comparison.disagreements.map(exchange => exchange.step.line) == [9, 11]
+
+  night = NightFigures { night: 0, rooms_sold: 2, gaps_ahead: 1 }
+  expect comparison.tallies.legacy
+    == Tally { bookings: 3, extensions: 1, repairs: 1, refused_for_room: 1, nights: [night] }
+  expect comparison.tallies.new == Tally {
+    bookings: 4,
+    repairs: 1,
+    refused_for_room: 1,
+    moves: 1,
+    nights: [NightFigures { ..night, gaps_ahead: 0 }],
+  }
+}
+
+fn random_script(seed: u32) -> Script {
+  var rng = random.new(seed), source = "open 2027-01-01\nrooms twin 1 2 3\n"
+  for day in 1..=4 {
+    for _ in 0..8 {
+      guest = "g{rng.below(8)}"
+      nights = "2027-01-0{day + rng.below(4)} {1 + rng.below(3)}"
+      source.add(match rng.below(9) {
+        0..=3 => "book {guest} twin {nights}\n"
+        4 | 5 => "checkin {guest}\n"
+        6 | 7 => "extend {guest} 1\n"
+        else => "repair {1 + rng.below(3)} {nights}\n"
+      })
+    }
+
+    source.add("close\ndepartures\nhousekeeping\n")
+  }
+
+  script.parse(source) catch _ { panic("that script has no mistake") }
+}
+
+test "the desks part where their separate transcripts first differ" (seed: u32) {
+  week = random_script(seed)
+  legacy = transcript.run(week, :legacy)
+  new = transcript.run(week, :reshuffling)
+  legacy_lines = legacy.lines().filter(line => line.starts_with("  "))
+  new_lines = new.lines().filter(line => line.starts_with("  "))
+
+  var differing = List<Int>(), disagreeing = List<Int>()
+  for at, step in week.steps {
+    if legacy_lines[at] != new_lines[at] { differing.push(step.line) }
+    if legacy_lines[at].contains("refused") != new_lines[at].contains("refused") {
+      disagreeing.push(step.line)
+    }
+  }
+
+  comparison = compare(week)
+  expect comparison.parting?.exchange.step.line == differing.first()
+  expect comparison.first_disagreement?.exchange.step.line == disagreeing.first()
+  expect comparison.disagreements.map(exchange => exchange.step.line) == disagreeing
+}
