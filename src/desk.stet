@@ -48,10 +48,7 @@ pub type Reply =
 pub data View { today: Night, slips: List<Slip>, dirty: List<Bool> }
 
 // Who assigns a desk's rooms: the Python module itself, or this program.
-pub table Assigner | title: Str {
-  legacy           | "Old desk"
-  reshuffling      | "New desk"
-}
+pub type Assigner = legacy | reshuffling
 
 pub foreign type Desk
 

@@ -1,10 +1,13 @@
+// rack compare SCRIPT
 // rack run [--old] SCRIPT
 //
-// Works a script of front desk operations, and prints the answers and the room rack.
+// Works a script of front desk operations, at the old desk, the new one or both.
 import cli
 import io
 import system
+import ./comparison
 import ./hotel
+import ./report
 import ./script { Script }
 import ./transcript
 
@@ -12,6 +15,7 @@ import ./transcript
 data Options { command: Command }
 
 type Command =
+  | compare(script: cli.FileOrDash)   // work a script at both desks, and chart where they part ways
   | run(script: cli.FileOrDash, Run)  // work a script at one desk, and chart the result
 
 data Run {
@@ -26,8 +30,12 @@ fn read_script(file: cli.FileOrDash) -> Script {
   script.parse(input.read_all())
 }
 
-fn report_for(command: Command) -> Text {
+fn output_of(command: Command) -> Text {
   match command {
+    :compare(file) => {
+      week = read_script(file)
+      report.text(comparison.compare(week), week.opening.day_number())
+    }
     :run(file, run) =>
       transcript.run(read_script(file), if run.legacy { :legacy } else { :reshuffling })
   }
@@ -39,7 +47,7 @@ fn report_error(exit_code: u8, message: Str) -> u8 {
 
 fn main() -> u8 {
   options = cli.read<Options>("rack") catch e { return cli.report(e) }
-  report = report_for(options.command) catch e {
+  output = output_of(options.command) catch e {
     return match e {
       io.Error(reason) => report_error(2, "{reason}")
       script.Mistake(mistake) => report_error(2, "line {mistake.line}: {mistake.message}")
@@ -47,6 +55,6 @@ fn main() -> u8 {
     }
   }
 
-  io.write_stdout(report) catch e { return report_error(3, "the output is incomplete: {e}") }
+  io.write_stdout(output) catch e { return report_error(3, "the output is incomplete: {e}") }
   0
 }

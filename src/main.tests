@@ -57,3 +57,73 @@ test "a script that can't be read runs no operation" with scenarios {
       == CommandResult { exit_code: 2, stderr: "rack: line 9: expected `extend GUEST NIGHTS`\n" }
   })
 }
+
+test "compare charts both racks where the desks part ways" with scenarios {
+  expected = """
+    The desks first part ways at line 6, Mon 2027-01-04: extend Ann 1
+      Old desk: refused, as it clashes with a booking or a repair
+      New desk: room 1; moved Bo from 1 to 2
+
+    Old desk
+    2027-01  Mon 4    Tue 5    Wed 6    Thu 7    Fri 8    Sat 9    Sun 10
+    1 twin   =Ann==== -Bo-------------- .        .        .        .
+                      ^^^^^^^^ ^^^^^^^^
+    2 twin   .        .        .        .        .        .        .
+                      ^^^^^^^^ ^^^^^^^^
+
+    New desk
+    2027-01  Mon 4    Tue 5    Wed 6    Thu 7    Fri 8    Sat 9    Sun 10
+    1 twin   =Ann============= .        .        .        .        .
+                      ^^^^^^^^ ^^^^^^^^
+    2 twin   .        -Bo-------------- .        .        .        .
+                      ^^^^^^^^ ^^^^^^^^
+
+    Key: -expected-  =checked in=  ~left~  #repair#  . empty  < > goes on  ^ differs
+
+    Night           Sold, old  Sold, new  Gaps, old  Gaps, new
+    Mon 2027-01-04          1          1          0          0
+    Tue 2027-01-05          0          1          0          0
+
+    Totals                      Old desk  New desk
+    Bookings taken                     2         2
+    Extensions granted                 0         1
+    Repairs scheduled                  0         0
+    Refused for want of a room         1         0
+    Moves before arrival               0         1
+    Room nights sold                   1         2
+
+    """
+  with_tool(() => {
+    expect run_command("compare extension") == CommandResult { stdout: expected }
+  })
+}
+
+fn compared(operations: Str) -> Text {
+  run_command("compare -", input: "open 2027-01-04\nrooms twin 1 2\n{operations}").stdout
+}
+
+test "compare says so if the desks never part" with scenarios {
+  with_tool(() => {
+    expect compared("").starts_with("The desks never part ways.\n\nTotals")
+  })
+}
+
+test "a parting that refuses nobody is charted apart from the first refusal" with scenarios {
+  gap = "book A twin 2027-01-05 1\nbook B twin 2027-01-05 2\nbook C twin 2027-01-07 1\nclose\n"
+  with_tool(() => {
+    expect compared(gap).contains("\nNeither desk refuses anything that the other grants.\n")
+
+    output = compared(gap + "book D twin 2027-01-06 2\ncancel D")
+    expect output.starts_with("The desks first part ways at line 6, Mon 2027-01-04: close\n")
+    expect output.contains("grants at line 7, Tue 2027-01-05: book D twin 2027-01-06 2\n")
+    expect output.contains("Later disagreements:\nline 8, Tue 2027-01-05: cancel D\n")
+    expect output.count("\nNew desk\n") == 2
+  })
+}
+
+test "a difference that's far off and years long takes one week to show" with scenarios {
+  with_tool(() => {
+    output = compared("book A twin 5000-01-01 1826211\nrepair 1 9999-12-30 1")
+    expect output.count("\nNew desk\n") == 1 and output.contains("\n4999-12  Mon 30")
+  })
+}

@@ -26,6 +26,9 @@ expect_text out 'extend Ames 2: room 201; moved Dubois from 201 to 203'
 expect_exit 0 "$PROGRAM" run --old "$week"
 expect_text out 'extend Ames 2: refused'
 
+expect_exit 0 "$PROGRAM" compare "$week"
+expect_text out 'The desks first part ways at line 28, Tue 2027-01-05: extend Ames 2'
+
 expect_exit 2 "$PROGRAM" run missing
 expect_text err 'no such file or folder'
 

@@ -1,0 +1,114 @@
+// Puts a comparison into words, charts and tables.
+import unicode
+import ./chart
+import ./comparison { Both, Comparison, Exchange, Scene, Tally }
+import ./rack { Night, Rack }
+import ./transcript { describe }
+
+pub fn text(comparison: Comparison, opening: Night) -> Text {
+  var sections = List<Text>()
+  if comparison.parting is some(parting) {
+    sections.push("The desks first part ways at {show_scene(parting, opening)}")
+    sections.push("{chart.legend}  ^ differs\n")
+    sections.append(disagreements(comparison, parting, opening))
+  } else {
+    sections.push("The desks never part ways.\n")
+  }
+
+  if not comparison.tallies.new.nights.is_empty() { sections.push(nightly(comparison.tallies)) }
+  sections.push(totals(comparison.tallies))
+  sections.join("\n")
+}
+
+fn disagreements(comparison: Comparison, parting: Scene, opening: Night) -> List<Text> {
+  first = comparison.first_disagreement
+    else return ["Neither desk refuses anything that the other grants.\n"]
+
+  var sections = List<Text>()
+  if first.exchange.step.line != parting.exchange.step.line {
+    sections.push("One first refuses what the other grants at {show_scene(first, opening)}")
+  }
+
+  later = comparison.disagreements[1..].map(exchange => show_exchange(exchange))
+  if not later.is_empty() { sections.push("Later disagreements:\n{later.join("")}") }
+  sections
+}
+
+fn show_exchange(exchange: Exchange) -> Text {
+  """
+    line {exchange.step.line}, {chart.day_label(exchange.day)}: {exchange.step.text}
+      Old desk: {describe(exchange.outcomes.legacy)}
+      New desk: {describe(exchange.outcomes.new)}
+
+    """
+}
+
+// Charts both racks for each week in which a difference begins.
+fn show_scene(scene: Scene, opening: Night) -> Text {
+  today = scene.exchange.day
+  var weeks = difference_starts(scene.racks, today).map(night => chart.week_of(night, opening))
+  weeks.sort()
+  weeks.dedup()
+  if weeks.is_empty() { weeks.push(chart.week_of(today, opening)) }
+
+  var shown = show_exchange(scene.exchange)
+  for first in weeks {
+    var marked = List<(Size, Night)>()
+    for room in 0..scene.racks.new.rooms.size {
+      for night in max(first, today)..first + 7 {
+        if differ(scene.racks, room, night) { marked.push((room, night)) }
+      }
+    }
+
+    shown.add("\nOld desk\n{chart.draw(scene.racks.legacy, first, marked)}")
+    shown.add("\nNew desk\n{chart.draw(scene.racks.new, first, marked)}")
+  }
+
+  shown
+}
+
+// Returns the nights from `today` on when a room begins to differ. A stay may be years long, so
+// this only looks where a slip starts or ends.
+fn difference_starts(racks: Both<Rack>, today: Night) -> List<Night> {
+  var nights = List<Night>()
+  for slip in racks.legacy.slips + racks.new.slips {
+    for night in [max(slip.start, today), max(slip.end, today)] {
+      continues = night > today and differ(racks, slip.room, night - 1)
+      if differ(racks, slip.room, night) and not continues { nights.push(night) }
+    }
+  }
+
+  nights
+}
+
+fn differ(racks: Both<Rack>, room: Int, night: Int) -> Bool {
+  racks.legacy.slip_at(room, night)?.guest != racks.new.slip_at(room, night)?.guest
+}
+
+fn nightly(tallies: Both<Tally>) -> Text {
+  var rows: List<List<Text>> = [["Night", "Sold, old", "Sold, new", "Gaps, old", "Gaps, new"]]
+  for at, legacy in tallies.legacy.nights {
+    new = tallies.new.nights[at]
+    figures = [legacy.rooms_sold, new.rooms_sold, legacy.gaps_ahead, new.gaps_ahead]
+    rows.push([chart.day_label(legacy.night)] + figures.map(figure => "{figure}"))
+  }
+
+  unicode.format_table(rows, [:left, :right, :right, :right, :right])
+}
+
+fn totals(tallies: Both<Tally>) -> Text {
+  rows: List<List<Text>> = [
+    ["Totals", "Old desk", "New desk"],
+    total("Bookings taken", tallies, tally => tally.bookings),
+    total("Extensions granted", tallies, tally => tally.extensions),
+    total("Repairs scheduled", tallies, tally => tally.repairs),
+    total("Refused for want of a room", tallies, tally => tally.refused_for_room),
+    total("Moves before arrival", tallies, tally => tally.moves),
+    total("Room nights sold", tallies, tally => tally.nights.sum(night => night.rooms_sold)),
+  ]
+  unicode.format_table(rows, [:left, :right, :right])
+}
+
+fn total(label: Str, tallies: Both<Tally>, figure: fn(Tally) -> Int) -> List<Text> {
+  [label, "{figure(tallies.legacy)}", "{figure(tallies.new)}"]
+}
