@@ -1,0 +1,92 @@
+#!/usr/bin/env python3
+"""Runs the built program, $PROGRAM, on a busy hotel: busy_hotel.py [ROOMS DAYS].
+
+It then checks the rules against the transcript alone, with a ledger of its own.
+"""
+import os
+import random
+import re
+import subprocess
+import sys
+import time
+from datetime import date, timedelta
+
+ROOMS, DAYS = map(int, sys.argv[1:]) if sys.argv[1:] else (60, 28)
+OPENING = date(2027, 1, 4)
+KINDS = ["single", "double", "suite"]
+
+
+def make_script():
+    rng = random.Random(1)
+    lines = [f"open {OPENING}"] + [f"rooms {KINDS[room % 3]} {room}" for room in range(ROOMS)]
+    arrivals = {}
+    for day in range(DAYS):
+        lines += ["departures", "housekeeping"]
+        for number in range(ROOMS // 2):
+            guest, start = f"g{day}x{number}", day + rng.randrange(14)
+            arrivals.setdefault(start, []).append(guest)
+            nights = rng.randint(1, 5)
+            lines.append(f"book {guest} {rng.choice(KINDS)} {OPENING + timedelta(start)} {nights}")
+        for _ in range(ROOMS // 30 + 1):
+            start = OPENING + timedelta(day + rng.randrange(10))
+            lines.append(f"repair {rng.randrange(ROOMS)} {start} {rng.randint(1, 2)}")
+        for guest in arrivals.get(day, []):
+            lines.append(f"checkin {guest}")
+            if rng.random() < 0.3:
+                lines.append(f"extend {guest} {rng.randint(1, 2)}")
+        lines.append("close")
+    return "\n".join(lines)
+
+
+def rack(script, *arguments):
+    began = time.monotonic()
+    command = [os.environ["PROGRAM"], *arguments, "-"]
+    output = subprocess.run(command, input=script, stdout=subprocess.PIPE, text=True, check=True).stdout
+    print(f"{' '.join(arguments)}: {time.monotonic() - began:.1f} s")
+    return output
+
+
+def check_transcript(transcript):
+    stays, in_house = {}, set()  # A stay is [room, first night, morning of departure].
+    for index, (operation, answer) in enumerate(re.findall(r"^  (.+?): (.*)$", transcript, re.M)):
+        moves = re.findall(r"(\w+) from (\d+) to (\d+)", answer)
+        if answer.startswith("refused"):
+            assert not moves and "gave up" not in answer, (operation, answer)
+            continue
+
+        touched = [guest for guest, _, _ in moves]
+        for guest, was, now in moves:
+            assert guest not in in_house and stays[guest][0] == int(was), (operation, answer)
+            assert int(was) % 3 == int(now) % 3, (operation, answer)
+            stays[guest][0] = int(now)
+
+        room = re.match(r"room (\d+)", answer)
+        match operation.split():
+            case ["book", guest, _, start, nights]:
+                first = date.fromisoformat(start).toordinal()
+                stays[guest] = [int(room[1]), first, first + int(nights)]
+                touched.append(guest)
+            case ["repair", number, start, nights]:
+                first = date.fromisoformat(start).toordinal()
+                stays[index] = [int(number), first, first + int(nights)]
+                touched.append(index)
+            case ["extend", guest, nights]:
+                stays[guest][2] += int(nights)
+                touched.append(guest)
+            case ["checkin", guest]:
+                assert stays[guest][0] == int(room[1]), (operation, answer)
+                in_house.add(guest)
+
+        for key in touched:
+            number, start, end = stays[key]
+            sharing = [s for s in stays.values() if s[0] == number and s[1] < end and start < s[2]]
+            assert len(sharing) == 1, (operation, answer)
+
+
+script = make_script()
+check_transcript(rack(script, "run"))
+check_transcript(rack(script, "run", "--old"))
+totals = rack(script, "compare").split("Totals")[1]
+print(totals)
+old_sold, new_sold = map(int, totals.split()[-2:])
+assert new_sold > old_sold > 0
