@@ -30,3 +30,11 @@ test "the module's refusals come back as replies" {
   expect desk.ask(:book("Ann", "twin", day(2), Int.max_value())) == :refused(:off_calendar)
   expect desk.ask(:cancel("Ann")) == :refused(:unknown_guest)
 }
+
+test "a search that gives up isn't reported as a full hotel, and changes nothing" {
+  var desk = Desk.open([Room { number: "7", kind: "twin" }], day(0), :reshuffling)
+  booking: Operation = :book("Ann", "twin", day(0), 1)
+  expect desk.apply(booking, _ => (:gave_up, [])) == :refused(:gave_up)
+  expect desk.apply(booking, _ => (:no_room, [])) == :refused(:no_room)
+  expect desk.view(true).slips.is_empty()
+}

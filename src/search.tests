@@ -97,3 +97,22 @@ test "without repairs, there's never a dead end" (wishes: List<Wish>) {
 
   _ = find_rooms([0, 1, 2], slips, patience: 0)
 }
+
+// Without looking ahead, the search took most of a minute over single bookings like these.
+test "doesn't give up on twenty rooms that each have a repair, as they sell out" {
+  var rng = random.new(1)
+  rooms = List.filled_by(20, at => Size(at))
+  for _ in 0..5 {
+    var slips = List<Slip>()
+    for at in 0..280 {
+      start = rng.below(14)
+      end = start + 1 + rng.below(if at < 20 { 2 } else { 7 })
+      status: Status = if at < 20 { :repair } else { :expected }
+      wanted = slips + [Slip { guest: "", room: at % 20, start, end, status }]
+      found = find_rooms(rooms, wanted) else continue
+      slips = List.filled_by(wanted.size, index => Slip { ..wanted[index], room: found[index] })
+    }
+
+    expect slips.size > 70
+  }
+}
