@@ -20,3 +20,18 @@
 4. A reshuffle changes only room numbers: nobody loses their booking, their dates or their kind of room.
 5. Nobody is told that there's no room when moving guests who haven't arrived would make room.
 6. Both desks get the same operations, and the place where they first part ways is never missed.
+
+## Other rules
+- A booking takes the first free room of its kind, as at the old desk, so the desks only part ways
+  when the new one moves someone, or gives up.
+- A reshuffle moves nobody whose old room ends up free for their stay. It prefers few moves, but
+  doesn't promise the fewest.
+- Neither desk looks at cleaning when it assigns a room, so a guest who's due today may be moved to
+  one that has to be cleaned first.
+- A room becomes dirty at check-out, and at a close if it was slept in or under repair.
+- A guest who checks out early frees the rest of their nights. One who leaves on the day that they
+  came isn't on the chart.
+- A name can have one open booking at a time, and is free again once that's over.
+- A repair is refused if it overlaps another in the same room.
+- Dates run from 0001-01-01 to 9999-12-31, which is Python's calendar.
+- A chart's weeks are counted from the opening date.
