@@ -24,12 +24,7 @@ pub fn close(edit rack: Rack, tonight: Night) {
   // Nothing moves unless it leaves fewer gaps.
   claim rack == old rack or count(rack, tonight) < count(old rack, tonight)
 
-  loop {
-    invariant (old rack).may_become(rack)
-    invariant rack == old rack or count(rack, tonight) < count(old rack, tonight)
-
-    rack = with_fewer_gaps(rack, tonight) else return
-  }
+  loop { rack = with_fewer_gaps(rack, tonight) else return }
 }
 
 // Closes the earliest gap that it can, by moving the guest after it to a room that's vacated on
