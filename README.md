@@ -63,8 +63,8 @@ The desks may give one guest different rooms, so `departures` and `housekeeping`
 - Closing gaps moves guests only if that leaves fewer gaps. Counting them is only tested.
 
 **Checked after every operation,** since nothing is proved about Python: neither desk has two
-bookings or repairs in a room on the same night, or has moved a guest who has checked in, and the new
-desk's rack is exactly the one that was planned.
+bookings or repairs in a room on the same night, or has moved a guest who has checked in. Whenever
+the new desk asks for rooms or closes gaps, its rack ends up exactly as planned.
 
 **Only tested:** that the search finds a way whenever there is one (against trying every room, and
 NOTES.md says when it may give up); that as few gaps are left as possible when there are no repairs;
