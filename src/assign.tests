@@ -1,3 +1,5 @@
+import random
+import ./model
 import ./sketch { drawn, rack_of }
 
 fn after(rows: [Str], request: Request) -> Text {
@@ -46,4 +48,79 @@ test "nobody is moved to another kind of room" {
   var rack = Rack.of(rooms, rack_of(["aa", ""]).slips) else panic("that has no clash")
   expect place(edit rack, :repair(0, 0, 1)) == :no_room
   expect place(edit rack, :book("x", "suite", 0, 1)) == :placed and drawn(rack) == "aa x"
+}
+
+// Three twins and two suites, mixed so that a room's position isn't its position among its kind.
+fn mixed_rooms() -> List<Room> {
+  ["twin", "suite", "twin", "twin", "suite"].map(kind => Room { number: "", kind })
+}
+
+// Some of the rooms have a guest who has checked in. It's night 0, so those who end then are
+// overdue.
+fn random_opening(edit rng: random.Rng) -> Rack {
+  var slips = List<Slip>()
+  for room in 0..5 {
+    if rng.chance(0.5) { continue }
+    slips.push(Slip { guest: "G{room}", room, start: -1, end: rng.below(4), status: :in_house })
+  }
+
+  Rack.of(mixed_rooms(), slips) else panic("each has a room of their own")
+}
+
+fn random_request(edit rng: random.Rng, rack: Rack) -> Request {
+  start = rng.below(7)
+  at = rng.below(rack.slips.size + 1)
+  match rng.below(10) {
+    0..=2 if rack.slips.get(at) is some(slip) and slip.status != :repair =>
+      :extend(at, slip.end + 1 + rng.below(2))
+    3 | 4 => :repair(rng.below(5), start, start + 1 + rng.below(2))
+    else => {
+      kind = if rng.chance(0.6) { "twin" } else { "suite" }
+      :book("g{rack.slips.size}", kind, start, start + 1 + rng.below(4))
+    }
+  }
+}
+
+// Fills a hotel, checking each verdict against the model. Returns how the requests ended, as in
+// "book moved".
+fn check_filling(seed: u32) -> List<Text> {
+  var rng = random.new(seed), rack = random_opening(edit rng), endings = List<Text>()
+  for _ in 0..25 {
+    request = random_request(edit rng, rack)
+    before = copy rack
+    verdict = place(edit rack, request)
+    expect verdict == if model.can_grant(before, request) { :placed } else { :no_room }
+
+    unmoved = model.granted_without_moves(before, request)
+    if unmoved is some(slips) { expect rack.slips == slips }
+
+    verb = match request {
+      :book(_, _, _, _) => "book"
+      :extend(_, _) => "extend"
+      :repair(_, _, _) => "repair"
+    }
+
+    ending = if verdict != :placed { "refused" } else if unmoved is none { "moved" } else { "fit" }
+    endings.push("{verb} {ending}")
+  }
+
+  endings
+}
+
+test "a request is refused only if no choice of rooms would grant it" (seed: u32) {
+  _ = check_filling(seed)
+}
+
+test "each kind of request is seen to fit, to move others and to be refused" {
+  var endings = List<Text>()
+  for seed in 0..200 { endings.append(check_filling(u32(seed))) }
+  for verb in ["book", "extend", "repair"] {
+    for ending in ["fit", "moved", "refused"] {
+      expect endings.count(seen => seen == "{verb} {ending}") >= 20
+    }
+  }
+}
+
+test "a booking for a kind of room that the hotel lacks is refused" {
+  expect after(["", ""], :book("x", "tent", 0, 1)) == "no_room: . ."
 }

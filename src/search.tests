@@ -1,4 +1,5 @@
 import random
+import ./model { can_place, share_a_night }
 import ./rack { Rack, Room, Status }
 
 type SmallRoom = Int where 0 <= it <= 2
@@ -6,35 +7,14 @@ type SmallNight = Int where 0 <= it <= 5
 type Length = Int where 1 <= it <= 4
 data Wish { room: SmallRoom, start: SmallNight, nights: Length, status: Status }
 
-fn share_a_night(a: Slip, b: Slip) -> Bool {
-  for night in a.start..a.end {
-    if b.start <= night < b.end { return true }
-  }
-
-  false
-}
-
-// The model: tries every room for every expected guest.
-fn can_place(room_count: Int, placed: [Slip], rest: [Slip]) -> Bool {
-  next = rest.first() else return true
-  for room in 0..room_count {
-    if room != next.room and next.status != :expected { continue }
-    if placed.any(other => other.room == room and share_a_night(other, next)) { continue }
-    if can_place(room_count, placed + [Slip { ..next, room }], rest[1..]) { return true }
-  }
-
-  false
-}
-
 // Returns whether there was a way.
 fn check_against_model(room_count: Size, slips: [Slip]) -> Bool {
   found = find_rooms(List.filled_by(room_count, at => Size(at)), slips)
-  pinned_first = slips.sorted_by(slip => (slip.status == :expected, slip.start))
-  expect (found is not none) == can_place(room_count, [], pinned_first)
+  hotel = List.filled(room_count, Room { number: "", kind: "" })
+  expect (found is not none) == can_place(hotel, slips)
   rooms = found else return false
 
   moved = List.filled_by(slips.size, at => Slip { ..slips[at], room: rooms[at] })
-  hotel = List.filled(room_count, Room { number: "", kind: "" })
   expect Rack.of(hotel, moved) is not none
   if Rack.of(hotel, slips) is not none { expect moved == slips }
   for at, slip in slips {
