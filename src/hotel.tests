@@ -1,6 +1,8 @@
 // These tests call the real Python module. Day 0 is 1970-01-01.
 import random
+import ./assign { Request }
 import ./desk { Desks, View }
+import ./model
 import ./rack { Slip }
 import ./sketch { drawn, rack_of }
 
@@ -129,4 +131,71 @@ test "the desks agree until the new one moves someone" (seed: u32) {
 
     expect outcome == expected and new.rack.slips == legacy.rack.slips and new.dirty == legacy.dirty
   }
+}
+
+// Returns what an operation asks of the rack, or none if it needs no room or names the wrong guest.
+fn request_of(operation: Operation, rack: Rack) -> Request? {
+  match operation {
+    :book(guest, kind, arrival, nights) => {
+      if open_booking(rack, guest) is not none { return none }
+      :book(guest, kind, arrival.day_number(), arrival.day_number() + nights)
+    }
+    :extend(guest, nights) => {
+      at = try open_booking(rack, guest)
+      :extend(at, rack.slips[at].end + nights)
+    }
+    :repair(number, start, nights) => {
+      room = try rack.rooms.find_where(room => room.number == number)
+      :repair(room, start.day_number(), start.day_number() + nights)
+    }
+    else => none
+  }
+}
+
+fn open_booking(rack: Rack, guest: Str) -> Size? {
+  rack.slips.find_where(slip => slip.guest == guest and slip.status is :expected | :in_house)
+}
+
+// Works a random week, and checks each answer about a room against the model. That's given the
+// whole history, so it doesn't depend on which slips the desk shows to `place`. Returns the
+// outcomes that it checked.
+fn check_refusals(assigner: Assigner, seed: u32) -> List<Outcome> {
+  var rng = random.new(seed), hotel = Hotel.open(five_rooms(), day(0), assigner)
+  var checked = List<Outcome>()
+  for _ in 0..80 {
+    before = hotel.history()
+    operation = random_operation(edit rng, hotel)
+    outcome = hotel.apply(operation)
+    request = request_of(operation, before) else {
+      expect outcome.reply is not :refused(:no_room | :gave_up)
+      continue
+    }
+
+    if model.granted_without_moves(before, request) is some(slips) {
+      expect outcome.reply is not :refused(_) and hotel.history().slips == slips
+    } else if assigner == :reshuffling and model.can_grant(before, request) {
+      expect outcome.reply is not :refused(_) and not outcome.moves.is_empty()
+    } else {
+      expect outcome.reply == :refused(:no_room)
+    }
+
+    checked.push(outcome)
+  }
+
+  checked
+}
+
+test "the new desk refuses a room only if no reshuffle would help" (seed: u32) {
+  _ = check_refusals(:reshuffling, seed)
+}
+
+test "the old desk refuses a room only if none is free" (seed: u32) {
+  _ = check_refusals(:legacy, seed)
+}
+
+test "the random weeks are busy enough to have both refusals and reshuffles" {
+  var checked = List<Outcome>()
+  for seed in 0..20 { checked.append(check_refusals(:reshuffling, u32(seed))) }
+  expect checked.count(outcome => outcome.reply == :refused(:no_room)) >= 20
+  expect checked.count(outcome => not outcome.moves.is_empty()) >= 20
 }
