@@ -11,7 +11,8 @@
   stand also starts a reshuffle, as an extension or a repair does.
 - **May a reshuffle give up?** Fitting guests around future repairs is NP-complete, so the search
   stops after 100,000 dead ends, changes nothing, and says that it gave up. That can't happen
-  without future repairs. In trials it took some twenty of them in a sold-out hotel, and was rare then.
+  without future repairs. In random trials it took some twenty of them in a sold-out hotel, and was
+  rare then, but a script that's made for the purpose needs only nine.
 
 ## Rules that must always hold
 1. No room holds two bookings on the same night, or a booking on a night when it's under repair.
@@ -24,6 +25,7 @@
 ## Other rules
 - A booking takes the first free room of its kind, as at the old desk, so the desks only part ways
   when the new one moves someone, or gives up.
+- `compare` counts a search that gave up in a row of its own, which it leaves out if there were none.
 - A reshuffle moves nobody whose old room ends up free for their stay. It prefers few moves, but
   doesn't promise the fewest.
 - Neither desk looks at cleaning when it assigns a room, so a guest who's due today may be moved to

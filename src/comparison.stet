@@ -21,6 +21,7 @@ pub data Tally {
   extensions: Int = 0,
   repairs: Int = 0,
   refused_for_room: Int = 0,
+  given_up: Int = 0,  // There may have been room for these.
   moves: Int = 0,
   nights: List<NightFigures> = [],
 }
@@ -71,7 +72,9 @@ fn scene(exchange: Exchange, legacy: Hotel, new: Hotel) -> Scene {
 fn Tally.add(edit self, operation: Operation, outcome: Outcome, day: Night, hotel: Hotel) {
   @moves += outcome.moves.size
   match (operation, outcome.reply) {
-    (_, :refused(reason)) => if reason is :no_room | :gave_up { @refused_for_room += 1 }
+    (_, :refused(:no_room)) => @refused_for_room += 1
+    (_, :refused(:gave_up)) => @given_up += 1
+    (_, :refused(_)) => {}
     (:book(_, _, _, _), _) => @bookings += 1
     (:extend(_, _), _) => @extensions += 1
     (:repair(_, _, _), _) => @repairs += 1

@@ -127,3 +127,84 @@ test "a difference that's far off and years long takes one week to show" with sc
     expect output.count("\nNew desk\n") == 1 and output.contains("\n4999-12  Mon 30")
   })
 }
+
+// A script that's hard for the search. Its last line, for Cy, can be granted only if Zed leaves
+// room 2. The search places Zed first, and sees its mistake last, so in between it tries the
+// `decoys` in every order. Each has a different length, and a room with a different repair. Seven
+// of them stay within the limit on dead ends, and eight go past it.
+fn maze(decoys: Int, before_last: Str = "") -> Text {
+  var rooms = "1 2", repairs = "", bookings = ""
+  for decoy in 1..=decoys {
+    rooms.add(" {decoy + 2}")
+    repairs.add("repair {decoy + 2} 2027-01-{decoy + 10} 14\n")
+    bookings.add("book g{decoy} twin 2027-01-02 {decoy}\n")
+  }
+
+  """
+    open 2027-01-01
+    rooms twin {rooms}
+    {repairs}repair 1 2027-01-24 1
+    book Ann twin 2027-01-19 3
+    book Zed twin 2027-01-01 19
+    book Bo twin 2027-01-21 3
+    {bookings}{before_last}
+    book Cy twin 2027-01-23 2
+    """
+}
+
+fn answer_to_cy(script: Str) -> Text {
+  output = run_command("run -", input: script).stdout
+  answer = output.cut_text("  book Cy twin 2027-01-23 2: ").1 else panic("Cy has no answer")
+  answer.cut('\n').0
+}
+
+test "a long search that ends in time tells a way from a full hotel" with scenarios {
+  set_time_limit(120s)
+  with_tool(() => {
+    expect answer_to_cy(maze(7)).starts_with("room 2; moved Ann from 1 to 2, Zed from 2 to 1, ")
+    expect answer_to_cy(maze(7, "checkin Zed"))
+      == "refused, as it clashes with a booking or a repair"
+  })
+}
+
+test "a search that gives up says so, and moves nobody" with scenarios {
+  set_time_limit(120s)
+  with_tool(() => {
+    // The old desk refuses Cy too, so all else is the same, down to the chart.
+    legacy = run_command("run --old -", input: maze(8)).stdout
+    full = "  book Cy twin 2027-01-23 2: refused, as it clashes with a booking or a repair\n"
+    gave_up = "  book Cy twin 2027-01-23 2: refused, as the search for a reshuffle gave up\n"
+    expect legacy.contains(full)
+    expect run_command("run -", input: maze(8))
+      == CommandResult { stdout: legacy.replace(full, gave_up) }
+  })
+}
+
+test "compare doesn't count a search that gave up as a full hotel" with scenarios {
+  set_time_limit(120s)
+  with_tool(() => {
+    output = run_command("compare -", input: maze(8)).stdout
+    expect output.starts_with("""
+      The desks first part ways at line 24, Fri 2027-01-01: book Cy twin 2027-01-23 2
+        Old desk: refused, as it clashes with a booking or a repair
+        New desk: refused, as the search for a reshuffle gave up
+
+      Old desk
+      2027-01  Fri 1
+      """)
+    expect not output.contains("^^")
+    expect output.ends_with("""
+      Neither desk refuses anything that the other grants.
+
+      Totals                         Old desk  New desk
+      Bookings taken                       11        11
+      Extensions granted                    0         0
+      Repairs scheduled                     9         9
+      Refused for want of a room            1         0
+      Refused as the search gave up         0         1
+      Moves before arrival                  0         0
+      Room nights sold                      0         0
+
+      """)
+  })
+}

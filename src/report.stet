@@ -97,15 +97,21 @@ fn nightly(tallies: Both<Tally>) -> Text {
 }
 
 fn totals(tallies: Both<Tally>) -> Text {
-  rows: List<List<Text>> = [
+  var rows: List<List<Text>> = [
     ["Totals", "Old desk", "New desk"],
     total("Bookings taken", tallies, tally => tally.bookings),
     total("Extensions granted", tallies, tally => tally.extensions),
     total("Repairs scheduled", tallies, tally => tally.repairs),
     total("Refused for want of a room", tallies, tally => tally.refused_for_room),
+  ]
+  if tallies.new.given_up > 0 {
+    rows.push(total("Refused as the search gave up", tallies, tally => tally.given_up))
+  }
+
+  rows.append([
     total("Moves before arrival", tallies, tally => tally.moves),
     total("Room nights sold", tallies, tally => tally.nights.sum(night => night.rooms_sold)),
-  ]
+  ])
   unicode.format_table(rows, [:left, :right, :right])
 }
 
