@@ -32,13 +32,56 @@ pub fn place(edit rack: Rack, request: Request) -> Verdict {
 
   claim if result == :placed { is_granted(request, (old rack).slips.size, rack) }
 
+  // What fits as things stand is always granted, and moves nobody.
+  claim every other: Rack {
+    if is_way(old rack, request, other) and moves_nobody(old rack, other) {
+      result == :placed and moves_nobody(old rack, rack)
+    }
+  }
+
+  // Nobody is told that there's no room when a reshuffle would make some, unless the search missed
+  // a solution to the very problem that it was given.
+  claim every other: Rack {
+    if result == :no_room and is_way(old rack, request, other) {
+      last search.find_rooms(rooms, slips, _) returned none
+        and search.is_solution(rooms, slips, other.slips)
+    }
+  }
+
+  claim (result == :gave_up) == (search.find_rooms failed _)
+
   (wanted, room) = pencil_in(rack, request) else return :no_room
+  if Rack.of(rack.rooms, wanted) is some(unmoved) {
+    rack = unmoved
+    return :placed
+  }
+
   found = search.find_rooms(rack.rooms_of_kind(rack.rooms[room].kind), wanted) catch _ {
     return :gave_up
   }
 
   rack = with_rooms(rack.rooms, wanted, found else return :no_room)
   :placed
+}
+
+// `other` grants the request, and differs from `rack` in nothing else but expected guests' rooms.
+spec fn is_way(rack: Rack, request: Request, other: Rack) -> Bool {
+  other.rooms == rack.rooms
+    and is_granted(request, rack.slips.size, other)
+    and every at, was in rack.slips {
+      end = if request is :extend(slip, new_end) and slip == at { new_end } else { was.end }
+      now = other.slips[at]
+      now.guest == was.guest
+        and now.status == was.status
+        and now.start == was.start
+        and now.end == end
+        and rack.rooms[now.room].kind == rack.rooms[was.room].kind
+        and (now.room == was.room or was.status == :expected)
+    }
+}
+
+spec fn moves_nobody(before: Rack, after: Rack) -> Bool {
+  every at, was in before.slips { after.slips.get(at)?.room == was.room }
 }
 
 // The rack has what was asked for, and no other new slip.
@@ -55,6 +98,7 @@ spec fn is_granted(request: Request, count_before: Int, rack: Rack) -> Bool {
       rack.slips.size == count_before and slip < count_before and rack.slips[slip].end == end
     :repair(room, start, end) => rack.slips.size == count_before + 1
       and rack.slips.last() is some(new)
+      and new.guest == ""
       and new.room == room
       and new.start == start
       and new.end == end
@@ -86,11 +130,24 @@ fn pencil_in(rack: Rack, request: Request) -> (List<Slip>, Size)? {
 // So if a room is free, this picks the one that the old desk would.
 fn least_booked(rack: Rack, kind: Str, start: Night, end: Night) -> Size? {
   claim if result is some(room) { room < rack.rooms.size and rack.rooms[room].kind == kind }
+  claim every free, room in rack.rooms {
+    if room.kind == kind and is_free(rack, free, start, end) {
+      result is some(chosen) and is_free(rack, chosen, start, end)
+    }
+  }
 
   in_the_way = rack.slips.filter(slip => slip.start < end and start < slip.end)
+  prove every room in 0..rack.rooms.size {
+    is_free(rack, room, start, end) == (in_the_way.count(slip => slip.room == room) == 0)
+  }
+
   rack.rooms_of_kind(kind)
     .filter(room => in_the_way.all(slip => slip.room != room or slip.status == :expected))
     .min_by(room => in_the_way.count(slip => slip.room == room))
+}
+
+spec fn is_free(rack: Rack, room: Int, start: Int, end: Int) -> Bool {
+  every slip in rack.slips { slip.room != room or slip.end <= start or end <= slip.start }
 }
 
 // The search isn't proved, so this checks its answer.

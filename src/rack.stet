@@ -52,6 +52,9 @@ pub fn Rack.slip_at(self, room: Int, night: Int) -> read Slip? {
 
 pub fn Rack.rooms_of_kind(self, kind: Str) -> List<Size> {
   claim every room in result { room < @rooms.size and @rooms[room].kind == kind }
+  claim every at, room in @rooms {
+    if room.kind == kind { result.has(at) }
+  }
 
   var found = List<Size>()
   for at, room in @rooms {

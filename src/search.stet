@@ -16,8 +16,20 @@ type Opening { room: Size, start: Int, end: Int }
 
 fn Opening.fits(self, stay: Slip) -> Bool { @start <= stay.start and stay.end <= @end }
 
-// Returns a room for each slip, so that none clash. Only expected guests in `rooms` are moved, and
-// only among `rooms`. The slips in other rooms are left out of account.
+// What the search looks for: the same slips with no clash, where only expected guests in `rooms`
+// have moved, and only among `rooms`. The slips in other rooms are left out of account.
+pub spec fn is_solution(rooms: [Size], slips: [Slip], moved: [Slip]) -> Bool {
+  moved.size == slips.size and every at, slip in slips {
+    if rooms.has(slip.room) {
+      moved[at] == Slip { ..slip, room: moved[at].room }
+        and rooms.has(moved[at].room)
+        and (moved[at].room == slip.room or slip.status == :expected)
+        and every other in 0..at { not moved[at].clashes(moved[other]) }
+    }
+  }
+}
+
+// Returns the room of each slip in a solution, or none if there isn't one.
 pub fn find_rooms(rooms: [Size], slips: [Slip], patience: Int = max_dead_ends) -> List<Size>? {
   var openings = List<Opening>(), movable = List<Size>()
   for room in rooms {
