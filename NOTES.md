@@ -28,6 +28,8 @@
 - `compare` counts a search that gave up in a row of its own, which it leaves out if there were none.
 - A reshuffle moves nobody whose old room ends up free for their stay. It prefers few moves, but
   doesn't promise the fewest.
+- Closing gaps tries to move the guest after each gap, and not the one before it. So with future
+  repairs, more gaps may be left than have to be.
 - Neither desk looks at cleaning when it assigns a room, so a guest who's due today may be moved to
   one that has to be cleaned first.
 - A room becomes dirty at check-out, and at a close if it was slept in or under repair.
