@@ -2,10 +2,59 @@
 // arrives. With fewer of them, the empty nights are in longer runs, which are easier to sell.
 import ./rack { Night, Rack, Slip, Trade }
 
-pub fn count(rack: Rack, tonight: Night) -> Int { arrivals_after_gaps(rack, tonight).size }
+// The guest arrives after tonight, in a room that's empty on the night before.
+spec fn follows_gap(rack: Rack, guest: Slip, tonight: Night) -> Bool {
+  guest.status == :expected and guest.start > tonight and every slip in rack.slips {
+    not (slip.room == guest.room and slip.start <= guest.start - 1 < slip.end)
+  }
+}
+
+// The guest follows a gap, and moving them alone to `room` would close it and open no other.
+spec fn can_move_up(rack: Rack, guest: Slip, room: Size, tonight: Night) -> Bool {
+  follows_gap(rack, guest, tonight)
+    and room < rack.rooms.size
+    and guest.room < rack.rooms.size
+    and rack.rooms[room].kind == rack.rooms[guest.room].kind
+    and (any slip in rack.slips { slip.room == room and slip.end == guest.start })
+    and every slip in rack.slips {
+      is_in_the_way = slip.room == room and slip.start < guest.end and guest.start < slip.end
+      is_next = slip.room == guest.room and slip.start == guest.end and slip.status == :expected
+      not is_in_the_way and not is_next
+    }
+}
+
+spec fn nobody_can_move_up(rack: Rack, tonight: Night) -> Bool {
+  every guest in rack.slips {
+    every room in 0..rack.rooms.size { not can_move_up(rack, guest, room, tonight) }
+  }
+}
+
+spec fn gaps_in(rack: Rack, tonight: Night) -> Int {
+  rack.slips.count(slip => follows_gap(rack, slip, tonight))
+}
+
+pub fn count(rack: Rack, tonight: Night) -> Int {
+  claim result == gaps_in(rack, tonight)
+
+  arrivals_after_gaps(rack, tonight).size
+}
 
 fn arrivals_after_gaps(rack: Rack, tonight: Night) -> List<Slip> {
+  claim result == rack.slips.filter(slip => follows_gap(rack, slip, tonight))
+
   ends = Set.of(rack.slips.map(slip => (slip.room, slip.end)))
+  prove every guest in rack.slips {
+    ends.has((guest.room, guest.start))
+      == any slip in rack.slips { slip.room == guest.room and slip.end == guest.start }
+  }
+
+  prove every guest in rack.slips {
+    follows_gap(rack, guest, tonight)
+      == (guest.status == :expected
+        and guest.start > tonight
+        and not ends.has((guest.room, guest.start)))
+  }
+
   rack.slips.filter(
     slip => slip.status == :expected
       and slip.start > tonight
@@ -22,36 +71,114 @@ pub fn close(edit rack: Rack, tonight: Night) {
   }
 
   // Nothing moves unless it leaves fewer gaps.
-  claim rack == old rack or count(rack, tonight) < count(old rack, tonight)
+  claim rack == old rack or gaps_in(rack, tonight) < gaps_in(old rack, tonight)
 
-  loop { rack = with_fewer_gaps(rack, tonight) else return }
+  // No gap is left that one guest's move would close, whatever repairs there are.
+  claim nobody_can_move_up(rack, tonight)
+  claim terminates
+
+  loop {
+    decreases gaps_in(rack, tonight)
+
+    rack = with_fewer_gaps(rack, tonight) else return
+  }
 }
 
 // Closes the earliest gap that it can, by moving the guest after it to a room that's vacated on
-// that day. The two rooms trade their guests from then on, for as few nights as will do.
+// that day.
 fn with_fewer_gaps(rack: Rack, tonight: Night) -> Rack? {
   claim if result is some(better) {
-    rack.may_become(better) and count(better, tonight) < count(rack, tonight)
+    rack.may_become(better) and gaps_in(better, tonight) < gaps_in(rack, tonight)
   }
+
+  claim if result is none { nobody_can_move_up(rack, tonight) }
 
   gap_count = count(rack, tonight)
   starts = Set.of(rack.slips.map(slip => (slip.room, slip.start)))
   ends = Set.of(rack.slips.map(slip => (slip.room, slip.end)))
-  for arrival in arrivals_after_gaps(rack, tonight).sorted_by(slip => slip.start) {
-    for room in rack.rooms_of_kind(rack.rooms[arrival.room].kind) {
-      if not ends.has((room, arrival.start)) or starts.has((room, arrival.start)) { continue }
-      in_either = rack.slips.filter(
-        slip => (slip.room == room or slip.room == arrival.room) and slip.end >= arrival.end
-      )
+  arrivals = arrivals_after_gaps(rack, tonight).sorted_by(slip => slip.start)
+  for done, arrival in arrivals {
+    invariant every guest in arrivals[..done] {
+      every room in 0..rack.rooms.size { not can_move_up(rack, guest, room, tonight) }
+    }
 
-      for end in in_either.map(slip => slip.end).sorted() {
-        trade = Trade { first: arrival.room, second: room, start: arrival.start, end }
-        if rack.traded(trade) is some(better) and count(better, tonight) < gap_count {
-          return better
-        }
+    rooms = rack.rooms_of_kind(rack.rooms[arrival.room].kind)
+    for tried, room in rooms {
+      invariant every other in rooms[..tried] { not can_move_up(rack, arrival, other, tonight) }
+
+      prove if can_move_up(rack, arrival, room, tonight) {
+        ends.has((room, arrival.start)) and not starts.has((room, arrival.start))
       }
+
+      if not ends.has((room, arrival.start)) or starts.has((room, arrival.start)) { continue }
+      if trade_with(rack, arrival, room, tonight, gap_count) is some(better) { return better }
     }
   }
 
   none
+}
+
+// The two rooms trade their guests from that arrival on, for as few nights as leave fewer gaps.
+fn trade_with(rack: Rack, arrival: Slip, room: Size, tonight: Night, gap_count: Int) -> Rack? {
+  proved require rack.slips.has(arrival)
+    and room < rack.rooms.size
+    and gap_count == gaps_in(rack, tonight)
+  claim if result is some(better) {
+    rack.may_become(better) and gaps_in(better, tonight) < gap_count
+  }
+
+  claim if can_move_up(rack, arrival, room, tonight) { result is not none }
+
+  in_either = rack.slips.filter(
+    slip => (slip.room == room or slip.room == arrival.room) and slip.end >= arrival.end
+  )
+
+  ends = in_either.map(slip => slip.end).sorted()
+  prove ends.has(arrival.end)
+  for tried, end in ends {
+    invariant if can_move_up(rack, arrival, room, tonight) { not ends[..tried].has(arrival.end) }
+
+    proof if can_move_up(rack, arrival, room, tonight) {
+      moving_up_closes_a_gap(rack, arrival, room, tonight)
+    }
+
+    trade = Trade { first: arrival.room, second: room, start: arrival.start, end }
+    if rack.traded(trade) is some(better) and count(better, tonight) < gap_count { return better }
+  }
+
+  none
+}
+
+// A trade for just the guest's own nights moves nobody else, and leaves fewer gaps.
+proof fn moving_up_closes_a_gap(rack: Rack, guest: Slip, room: Size, tonight: Night) {
+  require rack.slips.has(guest) and can_move_up(rack, guest, room, tonight)
+
+  spec trade = Trade { first: guest.room, second: room, start: guest.start, end: guest.end }
+  claim rack.traded(trade) is some(better) and gaps_in(better, tonight) < gaps_in(rack, tonight)
+
+  at = rack.slips.find(guest) else return
+  prove every i, slip in rack.slips { i == at or not slip.clashes(guest) }
+  prove rack.traded(trade) is not none
+  better = rack.traded(trade) else return
+  moved = Slip { ..guest, room }
+  prove better.slips == rack.slips.with_item_at(at, moved)
+  prove not follows_gap(better, moved, tonight)
+  prove every i, slip in rack.slips {
+    if i != at and follows_gap(better, slip, tonight) { follows_gap(rack, slip, tonight) }
+  }
+
+  one_gap_fewer(rack, better, at, rack.slips.size, tonight)
+}
+
+// If the gap before slip `at` has closed and none has opened, the first `n` slips show it.
+proof fn one_gap_fewer(rack: Rack, better: Rack, at: Size, n: Size, tonight: Night) {
+  require better.slips.size == rack.slips.size and at < rack.slips.size and n <= rack.slips.size
+  require follows_gap(rack, rack.slips[at], tonight)
+    and not follows_gap(better, better.slips[at], tonight)
+  require every i, slip in better.slips {
+    if follows_gap(better, slip, tonight) { follows_gap(rack, rack.slips[i], tonight) }
+  }
+
+  claim better.slips[..n].count(slip => follows_gap(better, slip, tonight)) + Int(at < n)
+    <= rack.slips[..n].count(slip => follows_gap(rack, slip, tonight))
 }

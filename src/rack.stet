@@ -90,6 +90,13 @@ fn Trade.applied_to(self, slip: Slip) -> Slip {
 pub fn Rack.traded(self, trade: Trade) -> Rack? {
   require trade.first < @rooms.size and trade.second < @rooms.size
   claim if result is some(rack) { @may_become(rack) }
+  claim if result is some(rack) { rack.slips == @slips.map(slip => trade.applied_to(slip)) }
+  claim (result is not none)
+    == (@rooms[trade.first].kind == @rooms[trade.second].kind and every slip in @slips {
+      if trade.involves(slip) {
+        slip.status == :expected and trade.start <= slip.start and slip.end <= trade.end
+      }
+    })
 
   if @rooms[trade.first].kind != @rooms[trade.second].kind { return none }
   for slip in @slips {
