@@ -43,10 +43,6 @@ fn arrivals_after_gaps(rack: Rack, tonight: Night) -> List<Slip> {
   claim result == rack.slips.filter(slip => follows_gap(rack, slip, tonight))
 
   ends = Set.of(rack.slips.map(slip => (slip.room, slip.end)))
-  prove every guest in rack.slips {
-    ends.has((guest.room, guest.start))
-      == any slip in rack.slips { slip.room == guest.room and slip.end == guest.start }
-  }
 
   prove every guest in rack.slips {
     follows_gap(rack, guest, tonight)
@@ -106,10 +102,6 @@ fn with_fewer_gaps(rack: Rack, tonight: Night) -> Rack? {
     for tried, room in rooms {
       invariant every other in rooms[..tried] { not can_move_up(rack, arrival, other, tonight) }
 
-      prove if can_move_up(rack, arrival, room, tonight) {
-        ends.has((room, arrival.start)) and not starts.has((room, arrival.start))
-      }
-
       if not ends.has((room, arrival.start)) or starts.has((room, arrival.start)) { continue }
       if trade_with(rack, arrival, room, tonight, gap_count) is some(better) { return better }
     }
@@ -134,51 +126,12 @@ fn trade_with(rack: Rack, arrival: Slip, room: Size, tonight: Night, gap_count: 
   )
 
   ends = in_either.map(slip => slip.end).sorted()
-  prove ends.has(arrival.end)
   for tried, end in ends {
     invariant if can_move_up(rack, arrival, room, tonight) { not ends[..tried].has(arrival.end) }
-
-    proof if can_move_up(rack, arrival, room, tonight) {
-      moving_up_closes_a_gap(rack, arrival, room, tonight)
-    }
 
     trade = Trade { first: arrival.room, second: room, start: arrival.start, end }
     if rack.traded(trade) is some(better) and count(better, tonight) < gap_count { return better }
   }
 
   none
-}
-
-// A trade for just the guest's own nights moves nobody else, and leaves fewer gaps.
-proof fn moving_up_closes_a_gap(rack: Rack, guest: Slip, room: Size, tonight: Night) {
-  require rack.slips.has(guest) and can_move_up(rack, guest, room, tonight)
-
-  spec trade = Trade { first: guest.room, second: room, start: guest.start, end: guest.end }
-  claim rack.traded(trade) is some(better) and gaps_in(better, tonight) < gaps_in(rack, tonight)
-
-  at = rack.slips.find(guest) else return
-  prove every i, slip in rack.slips { i == at or not slip.clashes(guest) }
-  prove rack.traded(trade) is not none
-  better = rack.traded(trade) else return
-  moved = Slip { ..guest, room }
-  prove better.slips == rack.slips.with_item_at(at, moved)
-  prove not follows_gap(better, moved, tonight)
-  prove every i, slip in rack.slips {
-    if i != at and follows_gap(better, slip, tonight) { follows_gap(rack, slip, tonight) }
-  }
-
-  one_gap_fewer(rack, better, at, rack.slips.size, tonight)
-}
-
-// If the gap before slip `at` has closed and none has opened, the first `n` slips show it.
-proof fn one_gap_fewer(rack: Rack, better: Rack, at: Size, n: Size, tonight: Night) {
-  require better.slips.size == rack.slips.size and at < rack.slips.size and n <= rack.slips.size
-  require follows_gap(rack, rack.slips[at], tonight)
-    and not follows_gap(better, better.slips[at], tonight)
-  require every i, slip in better.slips {
-    if follows_gap(better, slip, tonight) { follows_gap(rack, rack.slips[i], tonight) }
-  }
-
-  claim better.slips[..n].count(slip => follows_gap(better, slip, tonight)) + Int(at < n)
-    <= rack.slips[..n].count(slip => follows_gap(rack, slip, tonight))
 }
