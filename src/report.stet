@@ -82,7 +82,9 @@ fn difference_starts(racks: Both<Rack>, today: Night) -> List<Night> {
 }
 
 fn differ(racks: Both<Rack>, room: Int, night: Int) -> Bool {
-  racks.legacy.slip_at(room, night)?.guest != racks.new.slip_at(room, night)?.guest
+  legacy = racks.legacy.slip_at(room, night)
+  new = racks.new.slip_at(room, night)
+  legacy?.guest != new?.guest or legacy?.status != new?.status
 }
 
 fn nightly(tallies: Both<Tally>) -> Text {
