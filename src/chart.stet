@@ -25,6 +25,7 @@ pub fn day_label(night: Night) -> Text {
 // Returns the first night of a night's week. Weeks are counted from the hotel's opening.
 pub fn week_of(night: Night, opening: Night) -> Night {
   require opening <= night
+  claim result <= night < result + 7 and (result - opening) % 7 == 0
 
   night - (night - opening) % 7
 }

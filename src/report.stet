@@ -2,7 +2,7 @@
 import unicode
 import ./chart
 import ./comparison { Both, Comparison, Exchange, Scene, Tally }
-import ./rack { Night, Rack }
+import ./rack { Night, Rack, Slip }
 import ./transcript { describe }
 
 pub fn text(comparison: Comparison, opening: Night) -> Text {
@@ -70,15 +70,51 @@ fn show_scene(scene: Scene, opening: Night) -> Text {
 // Returns the nights from `today` on when a room begins to differ. A stay may be years long, so
 // this only looks where a slip starts or ends.
 fn difference_starts(racks: Both<Rack>, today: Night) -> List<Night> {
+  claim every room: Int, night: Night {
+    if begins_to_differ(racks, room, night, today) { result.has(night) }
+  }
+
   var nights = List<Night>()
-  for slip in racks.legacy.slips + racks.new.slips {
-    for night in [max(slip.start, today), max(slip.end, today)] {
+  slips = racks.legacy.slips + racks.new.slips
+  for done, slip in slips {
+    invariant every seen in slips[..done] { has_its_edges(nights, racks, seen, today) }
+
+    edges = [max(slip.start, today), max(slip.end, today)]
+    for tried, night in edges {
+      invariant every edge in edges[..tried] {
+        if begins_to_differ(racks, slip.room, edge, today) { nights.has(edge) }
+      }
+
       continues = night > today and differ(racks, slip.room, night - 1)
       if differ(racks, slip.room, night) and not continues { nights.push(night) }
     }
   }
 
+  proof edges_are_enough(nights, racks, today)
   nights
+}
+
+spec fn begins_to_differ(racks: Both<Rack>, room: Int, night: Night, today: Night) -> Bool {
+  night >= today
+    and differ(racks, room, night)
+    and (night == today or not differ(racks, room, night - 1))
+}
+
+// `nights` has each difference that begins where the slip starts or ends.
+spec fn has_its_edges(nights: [Night], racks: Both<Rack>, slip: Slip, today: Night) -> Bool {
+  every edge in [max(slip.start, today), max(slip.end, today)] {
+    if begins_to_differ(racks, slip.room, edge, today) { nights.has(edge) }
+  }
+}
+
+proof fn edges_are_enough(nights: [Night], racks: Both<Rack>, today: Night) {
+  require every slip in racks.legacy.slips + racks.new.slips {
+    has_its_edges(nights, racks, slip, today)
+  }
+
+  claim every room: Int, night: Night {
+    if begins_to_differ(racks, room, night, today) { nights.has(night) }
+  }
 }
 
 fn differ(racks: Both<Rack>, room: Int, night: Int) -> Bool {
