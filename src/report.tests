@@ -1,8 +1,9 @@
-// These tests work random scripts at the real Python desks, and compare every chart that's printed
-// with one that's drawn here, a night at a time, from the desks' racks.
+// These tests work random scripts at the real Python desks. They compare every chart that's printed
+// with one that's drawn here, a night at a time, and every figure with one that's counted here.
 import random
 import time
 import ./desk { Assigner }
+import ./gaps
 import ./hotel { Hotel }
 import ./rack { Slip }
 import ./script { Script }
@@ -223,5 +224,78 @@ test "run charts the rack for each week that the hotel has reached" (seed: u32) 
 
     output = transcript.run(week, assigner)
     expect output.cut_text("\n\n").1?.cut_text("\n\nRooms to clean: ").0 == charts.trim()
+  }
+}
+
+// Returns what `run` prints for each operation, as in "checkin A: room 1".
+fn answers(week: Script, assigner: Assigner) -> List<Text> {
+  transcript.run(week, assigner)
+    .lines()
+    .filter(line => line.starts_with("  "))
+    .map(line => "{line.trim()}")
+}
+
+fn granted(told: [Text], verb: Str) -> Int {
+  told.count(answer => answer.starts_with(verb) and not answer.contains("refused"))
+}
+
+fn rooms_sold(told: [Text]) -> List<Int> {
+  told.filter_map(answer => answer.strip_prefix("close: ")?.cut(' ').0.to_int())
+}
+
+fn gaps_after_closes(week: Script, assigner: Assigner) -> List<Int> {
+  var hotel = Hotel.open(week.rooms, week.opening, assigner), counts = List<Int>()
+  for step in week.steps {
+    _ = hotel.apply(step.operation)
+    if step.operation == :close { counts.push(gaps.count(hotel.rack, hotel.today)) }
+  }
+
+  counts
+}
+
+// The totals in the order that they're printed.
+fn model_totals(told: [Text]) -> List<Int> {
+  [
+    granted(told, "book"),
+    granted(told, "extend"),
+    granted(told, "repair"),
+    told.count(answer => answer.ends_with("it clashes with a booking or a repair")),
+    told.sum(answer => answer.count(" from ")),
+    rooms_sold(told).sum(),
+  ]
+}
+
+// Returns the numbers in a column of the table with that heading. The last column is 0.
+fn column(output: Str, heading: Str, from_right: Size) -> List<Int> {
+  rest = output.cut_text("\n\n{heading}  ").1 else panic("there's no such table")
+  rest.cut_text("\n\n").0
+    .lines()[1..]
+    .map(
+      row => row.words().list().reversed()[from_right].to_int() else panic("that isn't a figure")
+    )
+}
+
+test "compare's figures and disagreements match each desk's own answers" (seed: u32) {
+  week = random_script(seed)
+  output = text(comparison.compare(week), week.opening.day_number())
+  legacy = answers(week, :legacy)
+  new = answers(week, :reshuffling)
+  expect column(output, "Night", 3) == rooms_sold(legacy)
+  expect column(output, "Night", 2) == rooms_sold(new)
+  expect column(output, "Night", 1) == gaps_after_closes(week, :legacy)
+  expect column(output, "Night", 0) == gaps_after_closes(week, :reshuffling)
+  expect column(output, "Totals", 1) == model_totals(legacy)
+  expect column(output, "Totals", 0) == model_totals(new)
+
+  var today = week.opening.day_number()
+  for at, step in week.steps {
+    old_answer = legacy[at].trim_prefix("{step.text}: ")
+    new_answer = new[at].trim_prefix("{step.text}: ")
+    if old_answer.starts_with("refused") != new_answer.starts_with("refused") {
+      heading = "line {step.line}, {chart.day_label(today)}: {step.text}"
+      expect output.count("{heading}\n  Old desk: {old_answer}\n  New desk: {new_answer}\n") == 1
+    }
+
+    if step.operation == :close { today += 1 }
   }
 }
