@@ -1,5 +1,7 @@
 // These tests run the real main, and the real Python, on a simulated machine.
 import server/scenarios { CommandResult, run_command }
+import ./desk { Desks, View }
+import ./rack { Slip }
 
 const extension = """
   open 2027-01-04
@@ -55,6 +57,15 @@ test "a script that can't be read runs no operation" with scenarios {
       == CommandResult { exit_code: 2, stderr: "rack: \"x\": no such file or folder\n" }
     expect run_command("run -", input: extension + "\nextend Ann")
       == CommandResult { exit_code: 2, stderr: "rack: line 9: expected `extend GUEST NIGHTS`\n" }
+  })
+}
+
+test "a Python desk that double-books stops the run, and nothing is charted" with scenarios {
+  slip = Slip { guest: "Ann", room: 0, start: 0, end: 1, status: :expected }
+  Desks.view.answer_next(View { today: 0, slips: [slip, slip], dirty: [false, false] })
+  with_tool(() => {
+    expect run_command("compare extension")
+      == CommandResult { exit_code: 1, stderr: "rack: the Python desk has double-booked a room\n" }
   })
 }
 

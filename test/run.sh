@@ -32,5 +32,10 @@ expect_text out 'The desks first part ways at line 28, Tue 2027-01-05: extend Am
 expect_exit 2 "$PROGRAM" run missing
 expect_text err 'no such file or folder'
 
+if [ -c /dev/full ]; then
+  expect_exit 3 sh -c '"$PROGRAM" compare "$1" > /dev/full' sh "$week"
+  expect_text err 'the output is incomplete'
+fi
+
 expect_exit 0 "$PROGRAM" --help
 expect_text out usage
