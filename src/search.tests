@@ -96,3 +96,28 @@ test "doesn't give up on twenty rooms that each have a repair, as they sell out"
     expect slips.size > 70
   }
 }
+
+// Trying every room is too slow here, so these start from a full rack and forget its guests' rooms.
+test "a large hotel that's known to have a way is never called full" (seed: u32) {
+  var rng = random.new(seed), slips = List<Slip>()
+  for room in 0..12 {
+    var start = rng.below(2)
+    while start < 14 {
+      end = start + 1 + rng.below(4)
+      is_repair = rng.chance(0.1)
+      slips.push(Slip {
+        guest: "",
+        room: if is_repair { room } else { rng.below(12) },
+        start,
+        end,
+        status: if is_repair { :repair } else { :expected },
+      })
+
+      start = end + if rng.chance(0.1) { 1 } else { 0 }
+    }
+  }
+
+  // Giving up is allowed, though 400,000 seeds never made it.
+  found = find_rooms(List.filled_by(12, at => Size(at)), slips) catch _ { return }
+  expect found is not none
+}
