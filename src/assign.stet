@@ -32,6 +32,9 @@ pub fn place(edit rack: Rack, request: Request) -> Verdict {
 
   claim if result == :placed { is_granted(request, (old rack).slips.size, rack) }
 
+  // The next two claims would say less than they seem to if `is_way` left out some reshuffles.
+  claim if result == :placed { is_way(old rack, request, rack) }
+
   // What fits as things stand is always granted, and moves nobody.
   claim every other: Rack {
     if is_way(old rack, request, other) and moves_nobody(old rack, other) {

@@ -34,6 +34,14 @@ pub proof fn no_room_is_held_twice(rack: Rack, i: Size, j: Size, night: Int) {
   claim rack.slips[i].room != rack.slips[j].room
 }
 
+// Nor does the rule ask for more than that, which would turn guests away for nothing.
+pub proof fn a_clash_is_a_shared_night(a: Slip, b: Slip) {
+  require a.clashes(b)
+
+  spec night = max(a.start, b.start)
+  claim a.room == b.room and a.start <= night < a.end and b.start <= night < b.end
+}
+
 // Returns none if two slips clash, or one is in a room that doesn't exist.
 pub fn Rack.of(rooms: [Room], slips: [Slip]) -> Rack? {
   claim (result is not none) == is_sound(rooms, slips)
