@@ -54,18 +54,37 @@ The desks may give one guest different rooms, so `departures` and `housekeeping`
 ## What's proved, checked and tested
 **Proved** of the assignment code, for every rack:
 - If a reshuffle can't place everyone, its plan leaves all assignments exactly as they were.
+- A booking, an extension or a repair that fits as things stand is granted, and moves nobody.
+- Assignment answers "no room" only if no reshuffle would make room, or else the search was given a
+  problem that has a solution and missed it. That it never misses one is only tested.
+- Assignment answers "gave up" exactly when the search does.
 - Closing gaps never double-books a room, never moves a guest who has checked in, and changes nobody's
   dates or kind of room.
+- Closing gaps comes to an end, and gaps are counted as they're defined above. None is left that
+  could be closed by moving just the guest after it to a room that's vacated that day, unless another
+  guest arrives in their room as they leave. That holds with repairs too.
+
+These proofs stop at the plan and the answer that are handed to Python, and don't rule out a panic.
+Of the charts, one thing is proved: looking for the nights on which a room begins to differ misses
+none. What counts as a difference, and drawing those weeks, are only tested.
 
 **Checked on every call,** with a proof that the check can't be skipped:
 - The search's answer to a clash double-books no room, moves only guests who haven't arrived, and
   keeps everyone's booking, dates and kind of room, apart from the extension that was asked for.
-- Closing gaps moves guests only if that leaves fewer gaps. Counting them is only tested.
+- Closing gaps moves guests only if that leaves fewer gaps.
 
 **Checked after every operation,** since nothing is proved about Python: neither desk has two
 bookings or repairs in a room on the same night, or has moved a guest who has checked in. Whenever
 the new desk asks for rooms or closes gaps, its rack ends up exactly as planned.
 
-**Only tested:** that the search finds a way whenever there is one (against trying every room, and
-NOTES.md says when it may give up); that as few gaps are left as possible when there are no repairs;
-the Python module; finding where the desks part ways; reading scripts; and the charts and figures.
+**Only tested:**
+- The search finds a way whenever there is one, unless it gives up (NOTES.md says when it may). In
+  hotels of up to five rooms, the search, assignment and the desks' answers through random weeks are
+  each compared with trying every room. With twelve, the search has to find a way that was planted.
+- A search that gives up is printed and counted as that, and not as a full hotel.
+- Without repairs, as few gaps are left as possible. With them, none is left that two rooms could
+  close by trading guests from that arrival on, if that would leave fewer.
+- Both desks get the same operations, and where they first part ways is found.
+- On random scripts, the charts, their marks and the choice of weeks match the two racks, and the
+  figures match each desk's answers.
+- The Python module, reading scripts, the exit codes, and that a booking takes the first free room.
