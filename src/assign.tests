@@ -28,6 +28,11 @@ test "one move can lead to another" {
   expect after(["Abbb", "C..d"], :extend(0, 2)) == "placed: AA.d Cbbb"
 }
 
+test "a booking doesn't move a row of guests when moving one would do" {
+  expect after(["..aabbccdd", "EE.ffgghhii", ".z.yyyyyyyy"], :book("x", "twin", 1, 3))
+    == "placed: .zaabbccdd EE.ffgghhii .xxyyyyyyyy"
+}
+
 test "a repair moves expected guests, but not one who has checked in" {
   expect after(["A.bb", "C"], :repair(0, 1, 3)) == "placed: A## C.bb"
   expect after(["AA", ""], :repair(0, 1, 2)) == "no_room: AA ."

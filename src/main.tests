@@ -178,6 +178,14 @@ test "a long search that ends in time tells a way from a full hotel" with scenar
   })
 }
 
+test "a booking that needs just four moves is granted, however hard the search" with scenarios {
+  set_time_limit(120s)
+  with_tool(() => {
+    expect answer_to_cy(maze(8))
+      == "room 2; moved Ann from 1 to 2, Zed from 2 to 1, Bo from 2 to 1, g1 from 1 to 2"
+  })
+}
+
 test "a search that gives up says so, and moves nobody" with scenarios {
   set_time_limit(120s)
   with_tool(() => {
