@@ -86,8 +86,17 @@ fn random_request(edit rng: random.Rng, rack: Rack) -> Request {
   }
 }
 
-// Fills a hotel, checking each verdict against the model. Returns how the requests ended, as in
-// "book moved".
+fn moves_between(before: Rack, after: Rack) -> Int {
+  var moves = 0
+  for at, was in before.slips {
+    if after.slips[at].room != was.room { moves += 1 }
+  }
+
+  moves
+}
+
+// Fills a hotel, checking each verdict and the number of moves against the model. Returns how the
+// requests ended, as in "book moved".
 fn check_filling(seed: u32) -> List<Text> {
   var rng = random.new(seed), rack = random_opening(edit rng), endings = List<Text>()
   for _ in 0..25 {
@@ -98,6 +107,11 @@ fn check_filling(seed: u32) -> List<Text> {
 
     unmoved = model.granted_without_moves(before, request)
     if unmoved is some(slips) { expect rack.slips == slips }
+
+    moves = moves_between(before, rack)
+    if moves > 0 {
+      expect not model.can_grant_within(before, request, moves - 1)
+    }
 
     verb = match request {
       :book(_, _, _, _) => "book"
@@ -112,7 +126,7 @@ fn check_filling(seed: u32) -> List<Text> {
   endings
 }
 
-test "a request is refused only if no choice of rooms would grant it" (seed: u32) {
+test "a request is granted if any choice of rooms would, and by the fewest moves" (seed: u32) {
   _ = check_filling(seed)
 }
 
@@ -123,6 +137,61 @@ test "each kind of request is seen to fit, to move others and to be refused" {
     for ending in ["fit", "moved", "refused"] {
       expect endings.count(seen => seen == "{verb} {ending}") >= 20
     }
+  }
+}
+
+// Twenty twins that are nearly full for four weeks, with some repairs.
+fn full_rack(edit rng: random.Rng) -> Rack {
+  var slips = List<Slip>()
+  for room in 0..20 {
+    var start = rng.below(3)
+    while start < 28 {
+      end = start + 1 + rng.below(5)
+      is_repair = rng.chance(0.1)
+      guest = if is_repair { "" } else { "g{slips.size}" }
+      slips.push(Slip {
+        guest,
+        room,
+        start,
+        end,
+        status: if is_repair { :repair } else { :expected },
+      })
+
+      start = end + rng.below(2)
+    }
+  }
+
+  rooms = List.filled(20, Room { number: "", kind: "twin" })
+  Rack.of(rooms, slips) else panic("each slip starts after the one before")
+}
+
+// Trying every room is too slow here. So this takes a guest out of a full rack, and moves up to
+// three others, each into nights that the last one left. Moving them back would make room again.
+test "in a large hotel, a booking moves no more guests than a way that was planted" (seed: u32) {
+  var rng = random.new(seed)
+  full = full_rack(edit rng)
+  for at, wish in full.slips {
+    if wish.status != :expected or not rng.chance(0.2) { continue }
+    var slips = copy full.slips
+    var vacated = slips.remove(at), planted = 0
+    while planted < 3 {
+      next = slips.find_where(slip => {
+        slip.status == :expected
+          and slip.overlaps(vacated)
+          and full.slips.has(slip)
+          and not slips.any(other => other.room == vacated.room and other.overlaps(slip))
+      }) else break
+
+      room = vacated.room
+      vacated = copy slips[next]
+      slips[next].room = room
+      planted += 1
+    }
+
+    before = Rack.of(full.rooms, slips) else panic("each was moved to a free room")
+    var rack = copy before
+    expect place(edit rack, :book(wish.guest, "twin", wish.start, wish.end)) == :placed
+    expect moves_between(before, rack) <= planted
   }
 }
 

@@ -61,3 +61,25 @@ pub fn granted_without_moves(rack: Rack, request: Request) -> List<Slip>? {
 pub fn can_grant(rack: Rack, request: Request) -> Bool {
   ways_to_write(rack, request).first() is some(slips) and can_place(rack.rooms, slips)
 }
+
+// Whether the request can be granted with no more than `moves` guests leaving their rooms.
+pub fn can_grant_within(rack: Rack, request: Request, moves: Int) -> Bool {
+  ways_to_write(rack, request).any(slips => can_settle(rack.rooms, slips, 0, moves))
+}
+
+// Tries every choice of guests from position `first` on, and every other room for each of them.
+fn can_settle(rooms: [Room], slips: [Slip], first: Size, moves: Int) -> Bool {
+  if not has_clash(slips) { return true }
+  if moves == 0 { return false }
+  for at in first..slips.size {
+    if slips[at].status != :expected { continue }
+    for room in 0..rooms.size {
+      if room == slips[at].room or rooms[room].kind != rooms[slips[at].room].kind { continue }
+      var moved = copy slips
+      moved[at].room = room
+      if can_settle(rooms, moved, at + 1, moves - 1) { return true }
+    }
+  }
+
+  false
+}
