@@ -10,9 +10,10 @@
 - **When are gaps closed?** After each nightly close. A booking that fits in no room as things
   stand also starts a reshuffle, as an extension or a repair does.
 - **May a reshuffle give up?** Fitting guests around future repairs is NP-complete, so the search
-  stops after 100,000 dead ends, changes nothing, and says that it gave up. That can't happen
-  without future repairs. In random trials it took some twenty of them in a sold-out hotel, and was
-  rare then, but a script that's made for the purpose needs only nine.
+  stops after 100,000 dead ends. Unless a way with few moves is found, the desk then changes nothing,
+  and says that it gave up, though there may be a way. That can't happen without future repairs. In
+  random trials it took dozens of them in a sold-out hotel, and was rare then, but a script that's
+  made for the purpose needs only nine. The alternative is to wait, perhaps for hours.
 
 ## Rules that must always hold
 1. No room holds two bookings on the same night, or a booking on a night when it's under repair.
@@ -26,8 +27,9 @@
 - A booking takes the first free room of its kind, as at the old desk, so the desks only part ways
   when the new one moves someone, or gives up.
 - `compare` counts a search that gave up in a row of its own, which it leaves out if there were none.
-- A reshuffle moves nobody whose old room ends up free for their stay. It prefers few moves, but
-  doesn't promise the fewest.
+- A reshuffle moves as few guests as it can, if it finds that way in a million tries. That always
+  covers three moves among thirty rooms of a kind, or two among ninety. Beyond that it may move many
+  more than it has to, but nobody whose old room ends up free for their stay.
 - Closing gaps tries to move the guest after each gap, and not the one before it. So with future
   repairs, more gaps may be left than have to be.
 - Neither desk looks at cleaning when it assigns a room, so a guest who's due today may be moved to

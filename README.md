@@ -57,7 +57,7 @@ The desks may give one guest different rooms, so `departures` and `housekeeping`
 - A booking, an extension or a repair that fits as things stand is granted, and moves nobody.
 - Assignment answers "no room" only if no reshuffle would make room, or else the search was given a
   problem that has a solution and missed it. That it never misses one is only tested.
-- Assignment answers "gave up" exactly when the search does.
+- Assignment answers "gave up" only when the search does, and no way with few moves was found either.
 - Closing gaps never double-books a room, never moves a guest who has checked in, and changes nobody's
   dates or kind of room.
 - Closing gaps comes to an end, and gaps are counted as they're defined above. None is left that
@@ -69,7 +69,7 @@ Of the charts, one thing is proved: looking for the nights on which a room begin
 none. What counts as a difference, and drawing those weeks, are only tested.
 
 **Checked on every call,** with a proof that the check can't be skipped:
-- The search's answer to a clash double-books no room, moves only guests who haven't arrived, and
+- The answer to a clash double-books no room, moves only guests who haven't arrived, and
   keeps everyone's booking, dates and kind of room, apart from the extension that was asked for.
 - Closing gaps moves guests only if that leaves fewer gaps.
 
@@ -81,6 +81,8 @@ the new desk asks for rooms or closes gaps, its rack ends up exactly as planned.
 - The search finds a way whenever there is one, unless it gives up (NOTES.md says when it may). In
   hotels of up to five rooms, the search, assignment and the desks' answers through random weeks are
   each compared with trying every room. With twelve, the search has to find a way that was planted.
+- A reshuffle moves as few guests as it can, within the limit in NOTES.md. In five rooms that's
+  compared with trying every move. In twenty, a booking has to match a short way that was planted.
 - A search that gives up is printed and counted as that, and not as a full hotel.
 - Without repairs, as few gaps are left as possible. With them, none is left that two rooms could
   close by trading guests from that arrival on, if that would leave fewer.

@@ -1,6 +1,7 @@
 // The new room assignment. It pencils a request into the rack, and reshuffles if that clashes.
 import ./rack { Night, Rack, Room, Slip }
 import ./search
+import ./shortcut
 
 // `slip` and `room` are positions in the rack.
 pub type Request =
@@ -51,19 +52,20 @@ pub fn place(edit rack: Rack, request: Request) -> Verdict {
     }
   }
 
-  claim (result == :gave_up) == (search.find_rooms failed _)
+  claim (result == :gave_up) == (search.find_rooms failed _ and shortcut.shortest_way returned none)
 
-  (wanted, room) = pencil_in(rack, request) else return :no_room
+  (wanted, asker) = pencil_in(rack, request) else return :no_room
   if Rack.of(rack.rooms, wanted) is some(unmoved) {
     rack = unmoved
     return :placed
   }
 
-  found = search.find_rooms(rack.rooms_of_kind(rack.rooms[room].kind), wanted) catch _ {
-    return :gave_up
-  }
-
-  rack = with_rooms(rack.rooms, wanted, found else return :no_room)
+  // The search goes first, as it's quick to rule out a full hotel. If it gives up, no way is known,
+  // but there may still be a short one.
+  rooms = rack.rooms_of_kind(rack.rooms[wanted[asker].room].kind)
+  known: List<Size>? = some(search.find_rooms(rooms, wanted) else return :no_room) catch _ { none }
+  way = shortcut.shortest_way(rack, wanted, asker, known) else return :gave_up
+  rack = with_rooms(rack.rooms, wanted, way)
   :placed
 }
 
@@ -109,22 +111,22 @@ spec fn is_granted(request: Request, count_before: Int, rack: Rack) -> Bool {
   }
 }
 
-// Returns the slips with the request among them, though they may clash, and the room that it's in.
+// Returns the slips with the request among them, though they may clash, and its position.
 fn pencil_in(rack: Rack, request: Request) -> (List<Slip>, Size)? {
   var slips = copy rack.slips
   match request {
     :book(guest, kind, start, end) => {
       room = try least_booked(rack, kind, start, end)
       slips.push(Slip { guest, room, start, end, status: :expected })
-      (slips, room)
+      (slips, rack.slips.size)
     }
     :extend(slip, end) => {
       slips[slip].end = end
-      (slips, rack.slips[slip].room)
+      (slips, slip)
     }
     :repair(room, start, end) => {
       slips.push(Slip { guest: "", room, start, end, status: :repair })
-      (slips, room)
+      (slips, rack.slips.size)
     }
   }
 }
@@ -153,7 +155,7 @@ spec fn is_free(rack: Rack, room: Int, start: Int, end: Int) -> Bool {
   every slip in rack.slips { slip.room != room or slip.end <= start or end <= slip.start }
 }
 
-// The search isn't proved, so this checks its answer.
+// Neither the search nor the shortcut is proved, so this checks their answer.
 fn with_rooms(rooms: [Room], wanted: [Slip], found: [Size]) -> Rack {
   claim result.rooms == rooms and result.slips.size == wanted.size
   claim every at, was in wanted { was.may_become(result.slips[at], rooms) }

@@ -195,6 +195,16 @@ test "in a large hotel, a booking moves no more guests than a way that was plant
   }
 }
 
+// The guests are laid like bricks, so each can only make way by pushing out the next.
+test "a way that's too long for the shortcut is still taken" {
+  var rows = List<Str>()
+  for _ in 0..6 { rows.extend(["..aabbccddeeffgg", "ZZ.hhiijjkkllmmnn"]) }
+  var rack = rack_of(rows)
+  wish = Slip { guest: "x", room: 0, start: 1, end: 3, status: :expected }
+  expect shortcut.shortest_way(rack, rack.slips + [wish], rack.slips.size, none) is none
+  expect place(edit rack, :book("x", "twin", 1, 3)) == :placed
+}
+
 test "a booking for a kind of room that the hotel lacks is refused" {
   expect after(["", ""], :book("x", "tent", 0, 1)) == "no_room: . ."
 }

@@ -142,7 +142,8 @@ test "a difference that's far off and years long takes one week to show" with sc
 // A script that's hard for the search. Its last line, for Cy, can be granted only if Zed leaves
 // room 2. The search places Zed first, and sees its mistake last, so in between it tries the
 // `decoys` in every order. Each has a different length, and a room with a different repair. Seven
-// of them stay within the limit on dead ends, and eight go past it.
+// of them stay within the limit on dead ends, and eight go past it. Once Zed has checked in,
+// there's no way for the shortcut to find either.
 fn maze(decoys: Int, before_last: Str = "") -> Text {
   var rooms = "1 2", repairs = "", bookings = ""
   for decoy in 1..=decoys {
@@ -190,11 +191,12 @@ test "a search that gives up says so, and moves nobody" with scenarios {
   set_time_limit(120s)
   with_tool(() => {
     // The old desk refuses Cy too, so all else is the same, down to the chart.
-    legacy = run_command("run --old -", input: maze(8)).stdout
+    hopeless = maze(8, "checkin Zed")
+    legacy = run_command("run --old -", input: hopeless).stdout
     full = "  book Cy twin 2027-01-23 2: refused, as it clashes with a booking or a repair\n"
     gave_up = "  book Cy twin 2027-01-23 2: refused, as the search for a reshuffle gave up\n"
     expect legacy.contains(full)
-    expect run_command("run -", input: maze(8))
+    expect run_command("run -", input: hopeless)
       == CommandResult { stdout: legacy.replace(full, gave_up) }
   })
 }
@@ -202,7 +204,7 @@ test "a search that gives up says so, and moves nobody" with scenarios {
 test "compare doesn't count a search that gave up as a full hotel" with scenarios {
   set_time_limit(120s)
   with_tool(() => {
-    output = run_command("compare -", input: maze(8)).stdout
+    output = run_command("compare -", input: maze(8, "checkin Zed")).stdout
     expect output.starts_with("""
       The desks first part ways at line 24, Fri 2027-01-01: book Cy twin 2027-01-23 2
         Old desk: refused, as it clashes with a booking or a repair
