@@ -132,6 +132,17 @@ test "a parting that refuses nobody is charted apart from the first refusal" wit
   })
 }
 
+test "the charts for a refusal show what was refused, even in a later week" with scenarios {
+  gap = "book A twin 2027-01-05 1\nbook B twin 2027-01-05 2\nbook C twin 2027-01-07 10\nclose\n"
+  with_tool(() => {
+    expect compared(gap + "repair 1 2027-01-14 1").contains("""
+      New desk
+      2027-01  Mon 11   Tue 12   Wed 13   Thu 14   Fri 15   Sat 16   Sun 17
+      1 twin   .        .        .        #repair# .        .        .
+      """)
+  })
+}
+
 test "a difference that's far off and years long takes one week to show" with scenarios {
   with_tool(() => {
     output = compared("book A twin 5000-01-01 1826211\nrepair 1 9999-12-30 1")
