@@ -175,6 +175,43 @@ test "compare charts and marks the two racks, in each week that a difference beg
   _ = check_report(random_script(seed))
 }
 
+// Returns the first night that an operation took in a rack, by seeing what has changed. It's none
+// unless the rack gained a slip or one of its slips grew.
+fn first_night_taken(before: Rack, after: Rack) -> Night? {
+  if after.slips.size > before.slips.size { return after.slips.last()?.start }
+  if after.slips.size < before.slips.size { return none }
+  for at, was in before.slips {
+    if after.slips[at].end > was.end { return was.end }
+  }
+
+  none
+}
+
+test "a request that only one desk grants is on the charts that are drawn for it" (seed: u32) {
+  week = random_script(seed)
+  opening = week.opening.day_number()
+  compared = comparison.compare(week)
+  exchange = compared.first_disagreement?.exchange else return
+  line = exchange.step.line
+  heading = if line == compared.parting?.exchange.step.line {
+    "The desks first part ways at"
+  } else {
+    "One first refuses what the other grants at"
+  }
+
+  granter: Assigner = if exchange.outcomes.new.reply is :refused(_) {
+    :legacy
+  } else {
+    :reshuffling
+  }
+
+  before = hotel_after(week, line - 1, granter).history()
+  after = hotel_after(week, line, granter).history()
+  night = first_night_taken(before, after) else exchange.day
+  header = model_chart(after, night - (night - opening) % 7, []).cut('\n').0
+  expect charts_after(text(compared, opening), heading, line).count("\n{header}\n") == 2
+}
+
 test "the random scripts often chart two places, and more than one week" {
   var reports = List<List<Int>>()
   for seed in 0..30 { reports.push(check_report(random_script(u32(seed)))) }
