@@ -42,5 +42,5 @@
 - Dates run from 0001-01-01 to 9999-12-31, which is Python's calendar.
 - A chart's weeks are counted from the opening date.
 - `compare` marks each night, from the day of the operation on, when a room has different guests or
-  only one desk has checked its guest in. It charts each week in which a room begins to differ, or
-  that day's week if none does.
+  only one desk has checked its guest in. It charts each week in which a room begins to differ, and
+  the week of the first night that a booking, an extension or a repair asked for.

@@ -87,6 +87,6 @@ the new desk asks for rooms or closes gaps, its rack ends up exactly as planned.
 - Without repairs, as few gaps are left as possible. With them, none is left that two rooms could
   close by trading guests from that arrival on, if that would leave fewer.
 - Both desks get the same operations, and where they first part ways is found.
-- On random scripts, the charts, their marks and the choice of weeks match the two racks, and the
-  figures match each desk's answers.
+- On random scripts, the charts, their marks and the choice of weeks match the two racks, the charts
+  for a refusal show the first night that was asked for, and the figures match each desk's answers.
 - The Python module, reading scripts, the exit codes, and that a booking takes the first free room.

@@ -143,10 +143,11 @@ test "the charts for a refusal show what was refused, even in a later week" with
   })
 }
 
-test "a difference that's far off and years long takes one week to show" with scenarios {
+test "a difference that's far off and years long takes just two weeks to show" with scenarios {
   with_tool(() => {
     output = compared("book A twin 5000-01-01 1826211\nrepair 1 9999-12-30 1")
-    expect output.count("\nNew desk\n") == 1 and output.contains("\n4999-12  Mon 30")
+    expect output.count("\nNew desk\n") == 2
+    expect output.contains("\n4999-12  Mon 30") and output.contains("\n9999-12  Mon 27")
   })
 }
 
@@ -222,7 +223,7 @@ test "compare doesn't count a search that gave up as a full hotel" with scenario
         New desk: refused, as the search for a reshuffle gave up
 
       Old desk
-      2027-01  Fri 1
+      2027-01  Fri 22
       """)
     expect not output.contains("^^")
     expect output.ends_with("""

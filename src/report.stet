@@ -43,13 +43,14 @@ fn show_exchange(exchange: Exchange) -> Text {
     """
 }
 
-// Charts both racks for each week in which a difference begins.
+// Charts both racks for each week in which a difference begins, or the operation asked for a room.
 fn show_scene(scene: Scene, opening: Night) -> Text {
   today = scene.exchange.day
-  var weeks = difference_starts(scene.racks, today).map(night => chart.week_of(night, opening))
+  var nights = difference_starts(scene.racks, today)
+  if first_night_asked_for(scene) is some(night) { nights.push(night) }
+  var weeks = nights.map(night => chart.week_of(night, opening))
   weeks.sort()
   weeks.dedup()
-  if weeks.is_empty() { weeks.push(chart.week_of(today, opening)) }
 
   var shown = show_exchange(scene.exchange)
   for first in weeks {
@@ -65,6 +66,18 @@ fn show_scene(scene: Scene, opening: Night) -> Text {
   }
 
   shown
+}
+
+fn first_night_asked_for(scene: Scene) -> Night? {
+  match scene.exchange.step.operation {
+    :book(_, _, start, _) | :repair(_, start, _) => start.day_number()
+    // One desk has refused the extension, so it still has the stay as it was.
+    :extend(guest, _) => (scene.racks.legacy.slips + scene.racks.new.slips)
+      .filter(slip => slip.guest == guest and slip.status != :departed)
+      .map(slip => slip.end)
+      .min()
+    else => none
+  }
 }
 
 // Returns the nights from `today` on when a room begins to differ. A stay may be years long, so

@@ -115,7 +115,21 @@ fn differences(legacy: Rack, new: Rack, today: Int, end: Int) -> List<(Int, Int)
   found
 }
 
-// Returns a pair of charts for each week in which a room begins to differ, just after a line.
+// Returns the first night that a line took at a desk, by seeing which slip is new or has grown.
+fn first_night_taken(week: Script, line: Int, assigner: Assigner) -> Night? {
+  before = hotel_after(week, line - 1, assigner).history()
+  after = hotel_after(week, line, assigner).history()
+  if after.slips.size > before.slips.size { return after.slips.last()?.start }
+  if after.slips.size < before.slips.size { return none }
+  for at, was in before.slips {
+    if after.slips[at].end > was.end { return was.end }
+  }
+
+  none
+}
+
+// Returns a pair of charts for each week in which a room begins to differ just after a line, or in
+// which that line took a room.
 fn model_charts(week: Script, line: Int) -> List<Text> {
   opening = week.opening.day_number()
   today = opening + week.steps.count(step => step.line < line and step.operation == :close)
@@ -125,9 +139,11 @@ fn model_charts(week: Script, line: Int) -> List<Text> {
 
   marked = differences(legacy, new, today, opening + horizon)
   beginnings = marked.filter(((room, night)) => not marked.has((room, night - 1)))
+  nights = beginnings.map(((_, night)) => night)
+    + Assigner.all.filter_map(assigner => first_night_taken(week, line, assigner))
   var charts = List<Text>()
   for first in opening..opening + horizon by 7 {
-    if not beginnings.any(((_, night)) => first <= night < first + 7) { continue }
+    if not nights.any(night => first <= night < first + 7) { continue }
     old_chart = model_chart(legacy, first, marked)
     charts.push("\nOld desk\n{old_chart}\nNew desk\n{model_chart(new, first, marked)}")
   }
@@ -175,18 +191,6 @@ test "compare charts and marks the two racks, in each week that a difference beg
   _ = check_report(random_script(seed))
 }
 
-// Returns the first night that an operation took in a rack, by seeing what has changed. It's none
-// unless the rack gained a slip or one of its slips grew.
-fn first_night_taken(before: Rack, after: Rack) -> Night? {
-  if after.slips.size > before.slips.size { return after.slips.last()?.start }
-  if after.slips.size < before.slips.size { return none }
-  for at, was in before.slips {
-    if after.slips[at].end > was.end { return was.end }
-  }
-
-  none
-}
-
 test "a request that only one desk grants is on the charts that are drawn for it" (seed: u32) {
   week = random_script(seed)
   opening = week.opening.day_number()
@@ -199,16 +203,11 @@ test "a request that only one desk grants is on the charts that are drawn for it
     "One first refuses what the other grants at"
   }
 
-  granter: Assigner = if exchange.outcomes.new.reply is :refused(_) {
-    :legacy
-  } else {
-    :reshuffling
-  }
-
-  before = hotel_after(week, line - 1, granter).history()
-  after = hotel_after(week, line, granter).history()
-  night = first_night_taken(before, after) else exchange.day
-  header = model_chart(after, night - (night - opening) % 7, []).cut('\n').0
+  night = first_night_taken(week, line, :legacy)
+    else first_night_taken(week, line, :reshuffling)
+    else exchange.day
+  empty = Rack.of(week.rooms, []) else panic("an empty rack has no clash")
+  header = model_chart(empty, night - (night - opening) % 7, []).cut('\n').0
   expect charts_after(text(compared, opening), heading, line).count("\n{header}\n") == 2
 }
 
