@@ -46,6 +46,12 @@ test "comments, blank lines, CR LF and a byte-order mark are skipped" {
   expect script.steps[1] == Step { line: 6, text: "close", operation: :close }
 }
 
+test "a line that ends with only a CR doesn't swallow the next" {
+  lone_cr = "this has a carriage return with no line feed"
+  expect mistake("{hotel}clean 1  # at last\rclose\n") == "3: {lone_cr}"
+  expect mistake("{hotel}rooms suite 3\rcheckin Bo\n") == "3: {lone_cr}"
+}
+
 test "a mistake names its line" {
   no_hotel = "a script begins with `open DATE` and `rooms KIND NUMBER...`"
   expect mistake("") == "1: {no_hotel}"
