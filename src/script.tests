@@ -52,6 +52,36 @@ test "a line that ends with only a CR doesn't swallow the next" {
   expect mistake("{hotel}rooms suite 3\rcheckin Bo\n") == "3: {lone_cr}"
 }
 
+table Line  | text: Str       | rooms: Int | steps: Int {
+  blank     | ""              | 0          | 0
+  comment   | "# Monday"      | 0          | 0
+  room      | "rooms suite 3" | 1          | 0
+  operation | "close"         | 0          | 1
+  remarked  | "close # late"  | 0          | 1
+}
+
+table Ending | text: Str {
+  lf         | "\n"
+  cr_lf      | "\r\n"
+  cr_cr_lf   | "\r\r\n"
+  cr         | "\r"
+}
+
+test "however its lines end, a script is read in full or refused" (lines: List<(Line, Ending)>) {
+  source = hotel + lines.map(((line, ending)) => "{line.text}{ending.text}").join("")
+  script = parse(source) catch _ {
+    // Without a lone CR, the line endings can't be what's wrong.
+    if lines.all(((_, ending)) => ending != :cr) {
+      expect mistake(hotel + lines.map(((line, _)) => line.text).join("\n")) == mistake(source)
+    }
+
+    return
+  }
+
+  expect script.rooms.size == 2 + lines.sum(((line, _)) => line.rooms)
+  expect script.steps.size == lines.sum(((line, _)) => line.steps)
+}
+
 test "a mistake names its line" {
   no_hotel = "a script begins with `open DATE` and `rooms KIND NUMBER...`"
   expect mistake("") == "1: {no_hotel}"
