@@ -36,6 +36,7 @@ desk is caught breaking a rule, and 3 if output was lost. Nothing is saved betwe
 
 ## Scripts
 A script is a file, or `-` for standard input. Names are single words, and `#` begins a comment.
+Lines end with LF or CR LF.
 
 | Line | What it does |
 |-|-|

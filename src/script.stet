@@ -81,6 +81,11 @@ fn Draft.add_rooms(edit self, kind: Str, numbers: [Str]) {
 }
 
 fn Draft.add_line(edit self, line: Int, bytes: [u8]) {
+  // An editor shows this as two lines, but here the second would join a comment or a list of rooms.
+  if bytes.trim().has('\r') {
+    fail Problem { message: "this has a carriage return with no line feed" }
+  }
+
   content = bytes.cut('#').0.utf8() else fail Problem { message: "this isn't UTF-8" }
   words = content.words().list()
   text = words.join(" ")
