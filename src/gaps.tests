@@ -64,8 +64,8 @@ test "a gap can be closed behind a repair, and past a room that one rules out" {
   expect closed(["A.bb", "CC.#", "DD"]) == "A CC.# DDbb"
 }
 
-test "the guest before a gap isn't moved to close it" {
-  expect closed(["...bb", ".cc.#"]) == "...bb .cc.#"
+test "if the guest after a gap can't move, one who leaves as they arrive is moved into it" {
+  expect closed(["...bb", ".cc.#"]) == ".ccbb ....#"
 }
 
 // The model sees a rack as a chart: for each room and night, the position of the slip that's there.
