@@ -173,6 +173,25 @@ test "with repairs, no trade into a room that's just been vacated is missed" (se
   _ = check_closing(seed)
 }
 
+test "no gap is left that moving any one guest would close" (seed: u32) {
+  var rng = random.new(seed)
+  tonight = rng.below(3)
+  var rack = random_rack(edit rng, tonight)
+  close(edit rack, tonight)
+
+  left = gaps_in(grid_of(rack), rack, tonight).size
+  for at, guest in rack.slips {
+    if guest.status != :expected { continue }
+    for room in 0..rack.rooms.size {
+      if rack.rooms[room].kind != rack.rooms[guest.room].kind { continue }
+      var slips = copy rack.slips
+      slips[at].room = room
+      moved = Rack.of(rack.rooms, slips) else continue
+      expect gaps_in(grid_of(moved), moved, tonight).size >= left
+    }
+  }
+}
+
 test "the random racks have gaps that can be closed" {
   var closed_count = 0
   for seed in 0..300 { closed_count += check_closing(u32(seed)) }
