@@ -30,8 +30,8 @@
 - A reshuffle moves as few guests as it can, if it finds that way in a million tries. That always
   covers three moves among thirty rooms of a kind, or two among ninety. Beyond that it may move many
   more than it has to, but nobody whose old room ends up free for their stay.
-- Closing gaps tries to move the guest after each gap, and not the one before it. So with future
-  repairs, more gaps may be left than have to be.
+- Closing gaps leaves none that moving one guest would close, and may move a guest who's due on the
+  day that has just begun. With future repairs, it may leave some that several moves would close.
 - Neither desk looks at cleaning when it assigns a room, so a guest who's due today may be moved to
   one that has to be cleaned first.
 - A room becomes dirty at check-out, and at a close if it was slept in or under repair.

@@ -85,8 +85,8 @@ the new desk asks for rooms or closes gaps, its rack ends up exactly as planned.
 - A reshuffle moves as few guests as it can, within the limit in NOTES.md. In five rooms that's
   compared with trying every move. In twenty, a booking has to match a short way that was planted.
 - A search that gives up is printed and counted as that, and not as a full hotel.
-- Without repairs, as few gaps are left as possible. With them, none is left that two rooms could
-  close by trading guests from that arrival on, if that would leave fewer.
+- Without repairs, as few gaps are left as possible. With them, moving any one guest wouldn't
+  leave fewer, and nor would trading the guests after a gap with a room that's vacated that day.
 - Both desks get the same operations, and where they first part ways is found.
 - On random scripts, the charts, their marks and the choice of weeks match the two racks, the charts
   for a refusal show the first night that was asked for, and the figures match each desk's answers.

@@ -69,20 +69,20 @@ pub fn close(edit rack: Rack, tonight: Night) {
   // Nothing moves unless it leaves fewer gaps.
   claim rack == old rack or gaps_in(rack, tonight) < gaps_in(old rack, tonight)
 
-  // No gap is left that one guest's move would close, whatever repairs there are.
+  // No gap is left that moving up the guest after it would close, whatever repairs there are.
   claim nobody_can_move_up(rack, tonight)
   claim terminates
 
   loop {
     decreases gaps_in(rack, tonight)
 
-    rack = with_fewer_gaps(rack, tonight) else return
+    rack = with_guest_moved_up(rack, tonight) else with_gap_filled(rack, tonight) else return
   }
 }
 
 // Closes the earliest gap that it can, by moving the guest after it to a room that's vacated on
 // that day.
-fn with_fewer_gaps(rack: Rack, tonight: Night) -> Rack? {
+fn with_guest_moved_up(rack: Rack, tonight: Night) -> Rack? {
   claim if result is some(better) {
     rack.may_become(better) and gaps_in(better, tonight) < gaps_in(rack, tonight)
   }
@@ -131,6 +131,28 @@ fn trade_with(rack: Rack, arrival: Slip, room: Size, tonight: Night, gap_count: 
 
     trade = Trade { first: arrival.room, second: room, start: arrival.start, end }
     if rack.traded(trade) is some(better) and count(better, tonight) < gap_count { return better }
+  }
+
+  none
+}
+
+// Closes a gap from the other side, by moving in a guest who leaves on the day that it ends. That
+// helps where a repair keeps the guest after the gap from moving.
+fn with_gap_filled(rack: Rack, tonight: Night) -> Rack? {
+  claim if result is some(better) {
+    rack.may_become(better) and gaps_in(better, tonight) < gaps_in(rack, tonight)
+  }
+
+  gap_count = count(rack, tonight)
+  expected = rack.slips.filter(slip => slip.status == :expected)
+  starts = Set.of(expected.map(slip => (slip.room, slip.start)))
+  for arrival in arrivals_after_gaps(rack, tonight) {
+    for guest in expected {
+      // Moving a guest whom another follows would only open a gap before that one.
+      if guest.end != arrival.start or starts.has((guest.room, guest.end)) { continue }
+      trade = Trade { first: guest.room, second: arrival.room, start: guest.start, end: guest.end }
+      if rack.traded(trade) is some(better) and count(better, tonight) < gap_count { return better }
+    }
   }
 
   none
