@@ -9,6 +9,12 @@
   nightly close stay in Python on both sides, so every difference comes from assignment.
 - **When are gaps closed?** After each nightly close. A booking that fits in no room as things
   stand also starts a reshuffle, as an extension or a repair does.
+- **Should a guest who's due today be moved to a room that's ready?** Neither desk looks at cleaning
+  when it assigns a room. So they may be moved from a clean room to one that's dirty, or that the
+  last guest hasn't left, though another is ready. Their check-in is then refused until that's put
+  right, and the close releases them as a no-show. The alternative is to prefer rooms that are ready.
+- **Are "Ames" and "ames" the same guest?** Here names have to match exactly, down to how an accent
+  is encoded. The alternative is to ignore such differences, so that two such guests can't both book.
 - **May a reshuffle give up?** Fitting guests around future repairs is NP-complete, so the search
   stops after 100,000 dead ends. Unless a way with few moves is found, the desk then changes nothing,
   and says that it gave up, though there may be a way. That can't happen without future repairs. In
@@ -32,8 +38,6 @@
   more than it has to, but nobody whose old room ends up free for their stay.
 - Closing gaps leaves none that moving one guest would close, and may move a guest who's due on the
   day that has just begun. With future repairs, it may leave some that several moves would close.
-- Neither desk looks at cleaning when it assigns a room, so a guest who's due today may be moved to
-  one that has to be cleaned first.
 - A room becomes dirty at check-out, and at a close if it was slept in or under repair.
 - A guest who checks out early frees the rest of their nights. One who leaves on the day that they
   came isn't on the chart.
