@@ -18,7 +18,7 @@
 - **May a reshuffle give up?** Fitting guests around future repairs is NP-complete, so the search
   stops after 100,000 dead ends. Unless a way with few moves is found, the desk then changes nothing,
   and says that it gave up, though there may be a way. That can't happen without future repairs. In
-  random trials it took dozens of them in a sold-out hotel, and was rare then, but a script that's
+  random trials it took twenty or more in a sold-out hotel, and was rare then, but a script that's
   made for the purpose needs only nine. The alternative is to wait, perhaps for hours.
 
 ## Rules that must always hold
