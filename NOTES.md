@@ -1,46 +1,48 @@
 # Notes
 
 ## Open questions about the spec
-- **May a checked-in guest be moved for a repair or for their own extension?** The spec forbids
-  moving them "just to close a gap", and speaks only of moving guests who haven't arrived. Here
-  they are never moved at all, so such a request is refused. To change their room, check them out
-  and book the rest of the stay again.
-- **How much of the old module is replaced?** Only room assignment. Arrivals, cleaning and the
-  nightly close stay in Python on both sides, so every difference comes from assignment.
-- **When are gaps closed?** After each nightly close. A booking that fits in no room as things
-  stand also starts a reshuffle, as an extension or a repair does.
-- **Should a guest who's due today be moved to a room that's ready?** Neither desk looks at cleaning
-  when it assigns a room. So they may be moved from a clean room to one that's dirty, or that the
-  last guest hasn't left, though another is ready. Their check-in is then refused until that's put
-  right, and the close releases them as a no-show. The alternative is to prefer rooms that are ready.
-- **Are "Ames" and "ames" the same guest?** Here names have to match exactly, down to how an accent
-  is encoded. The alternative is to ignore such differences, so that two such guests can't both book.
-- **May a reshuffle give up?** Fitting guests around future repairs is NP-complete, so the search
-  stops after 100,000 dead ends. Unless a way with few moves is found, the desk then changes nothing,
-  and says that it gave up, though there may be a way. That can't happen without future repairs. In
-  random trials it took twenty or more in a sold-out hotel, and was rare then, but a script that's
-  made for the purpose needs only nine. The alternative is to wait, perhaps for hours.
+None.
 
 ## Rules that must always hold
 1. No room holds two bookings on the same night, or a booking on a night when it's under repair.
-2. A guest who has checked in is never moved.
+2. A guest who has checked in is never moved, even for a repair or their own extension.
 3. If a reshuffle can't place everyone it disturbs, all assignments stay exactly as they were.
 4. A reshuffle changes only room numbers: nobody loses their booking, their dates or their kind of room.
 5. Nobody is told that there's no room when moving guests who haven't arrived would make room.
 6. Both desks get the same operations, and the place where they first part ways is never missed.
+7. Nobody is checked in to a room that's dirty, or that the last guest hasn't left.
+8. The new desk never tells a guest that their room isn't ready when moving guests who haven't arrived
+   would give them a ready room of their kind for their whole stay.
+9. A check-in that's refused leaves all assignments exactly as they were.
 
 ## Other rules
+- Only room assignment is replaced, which includes the choice of a room at check-in. The rest of
+  arrivals, cleaning and the nightly close stay in Python on both sides.
+- A room is ready when it's clean and nobody is checked in to it. Only a check-in looks at that.
+- A guest whose own room is ready keeps it. Otherwise the new desk gives them the first ready room of
+  their kind that's free for their whole stay, in the script's order, or else reshuffles to free one.
+  That may move another guest who's due today to a room that isn't ready.
+- A check-in's other refusals come first. One that finds no ready room is refused in the old desk's
+  words, about the guest's own room, and isn't counted under "Refused for want of a room".
+- A check-in's answer lists every move, the guest's own included, in the order that the bookings were
+  made. `compare` counts them all under "Moves before arrival".
 - A booking takes the first free room of its kind, as at the old desk, so the desks only part ways
   when the new one moves someone, or gives up.
+- A search may give up at its limit of 100,000 dead ends, if it says so and changes nothing. There may
+  then be a way. It takes future repairs: twenty or more in random trials of a sold-out hotel, or nine
+  in a script that's made for the purpose. A check-in has one search, however many rooms are ready.
 - `compare` counts a search that gave up in a row of its own, which it leaves out if there were none.
 - A reshuffle moves as few guests as it can, if it finds that way in a million tries. That always
   covers three moves among thirty rooms of a kind, or two among ninety. Beyond that it may move many
-  more than it has to, but nobody whose old room ends up free for their stay.
+  more than it has to, but nobody whose old room ends up free for their stay, apart from a guest who's
+  checking in.
+- Gaps are closed after each nightly close.
 - Closing gaps leaves none that moving one guest would close, and may move a guest who's due on the
   day that has just begun. With future repairs, it may leave some that several moves would close.
 - A room becomes dirty at check-out, and at a close if it was slept in or under repair.
 - A guest who checks out early frees the rest of their nights. One who leaves on the day that they
   came isn't on the chart.
+- Names have to match exactly, in case and down to how an accent is encoded.
 - A name can have one open booking at a time, and is free again once that's over.
 - A repair is refused if it overlaps another in the same room.
 - Dates run from 0001-01-01 to 9999-12-31, which is Python's calendar.
