@@ -47,8 +47,8 @@ pub fn place(edit rack: Rack, request: Request) -> Verdict {
   // a solution to the very problem that it was given.
   claim every other: Rack {
     if result == :no_room and is_way(old rack, request, other) {
-      last search.find_rooms(rooms, slips, _) returned none
-        and search.is_solution(rooms, slips, other.slips)
+      last search.find_rooms(rooms, slips, arrival, _) returned none
+        and search.is_solution(rooms, slips, arrival, other.slips)
     }
   }
 

@@ -11,26 +11,44 @@ const max_dead_ends = 100_000
 
 pub type GaveUp {}
 
+// A guest at the desk, by the position of their slip. They have to get one of the `ready` rooms.
+pub data Arrival { slip: Size, ready: List<Size> }
+
 // A run of nights on which a room is free. `start` rises as stays are placed in it.
 type Opening { room: Size, start: Int, end: Int }
 
 fn Opening.fits(self, stay: Slip) -> Bool { @start <= stay.start and stay.end <= @end }
 
+// Only the guest at the desk needs a room that's ready.
+pub fn may_take(arrival: Arrival?, slip: Int, room: Size) -> Bool {
+  guest = arrival else return true
+  slip != guest.slip or guest.ready.has(room)
+}
+
 // What the search looks for: the same slips with no clash, where only expected guests in `rooms`
 // have moved, and only among `rooms`. The slips in other rooms are left out of account.
-pub spec fn is_solution(rooms: [Size], slips: [Slip], moved: [Slip]) -> Bool {
+pub spec fn is_solution(rooms: [Size], slips: [Slip], arrival: Arrival?, moved: [Slip]) -> Bool {
   moved.size == slips.size and every at, slip in slips {
     if rooms.has(slip.room) {
       moved[at] == Slip { ..slip, room: moved[at].room }
         and rooms.has(moved[at].room)
         and (moved[at].room == slip.room or slip.status == :expected)
+        and may_take(arrival, at, moved[at].room)
         and every other in 0..at { not moved[at].clashes(moved[other]) }
     }
   }
 }
 
 // Returns the room of each slip in a solution, or none if there isn't one.
-pub fn find_rooms(rooms: [Size], slips: [Slip], patience: Int = max_dead_ends) -> List<Size>? {
+pub fn find_rooms(
+  rooms: [Size],
+  slips: [Slip],
+  arrival: Arrival? = none,
+  patience: Int = max_dead_ends,
+) -> List<Size>? {
+  // Anyone may be put back where they started, so the guest at the desk starts in a ready room.
+  require if arrival is some(guest) { guest.ready.has(slips[guest.slip].room) }
+
   var openings = List<Opening>(), movable = List<Size>()
   for room in rooms {
     pinned = slips.filter(slip => slip.room == room and slip.status != :expected)
@@ -41,9 +59,15 @@ pub fn find_rooms(rooms: [Size], slips: [Slip], patience: Int = max_dead_ends) -
     if slip.status == :expected and rooms.has(slip.room) { movable.push(at) }
   }
 
-  movable.sort_by(at => slips[at].start)
+  // Only the first stay can be choosy about its room. The guest at the desk is due today, and the
+  // close has released anyone who was due before that.
+  movable.sort_by(at => (slips[at].start, at != arrival?.slip))
+  if arrival is some(guest) and movable.first() != guest.slip {
+    panic("the guest at the desk isn't the first who's due")
+  }
+
   var moved = copy slips
-  for index, room in try solve(openings, movable.map(at => slips[at]), patience) {
+  for index, room in try solve(openings, movable.map(at => slips[at]), arrival, patience) {
     moved[movable[index]].room = room
   }
 
@@ -66,12 +90,14 @@ fn openings_between(room: Size, pinned: [Slip]) -> List<Opening>? {
 // The search's place at one stay: the openings that it found, and which it has yet to try.
 type Level { openings: List<Opening>, untried: List<Size> }
 
-// Returns a room for each of the stays, which are in order of arrival.
-fn solve(openings: [Opening], stays: [Slip], patience: Int) -> List<Size>? {
+// Returns a room for each of the stays, which are in order of arrival. If a guest is at the desk,
+// theirs is the first.
+fn solve(openings: [Opening], stays: [Slip], arrival: Arrival?, patience: Int) -> List<Size>? {
   last_arrival = stays.last()?.start else return []
   if not has_hope(openings, stays, last_arrival) { return none }
 
-  var levels: List<Level> = [Level { openings: copy openings, untried: choices(openings, stays) }]
+  first_choices = choices(openings, stays, arrival)
+  var levels: List<Level> = [Level { openings: copy openings, untried: first_choices }]
   var rooms = List<Size>(), seen = Set<(Size, List<(Int, Int)>)>(), dead_ends = 0
   loop {
     stay = stays[rooms.size]
@@ -104,7 +130,8 @@ fn solve(openings: [Opening], stays: [Slip], patience: Int) -> List<Size>? {
 }
 
 // Returns the positions of the openings to try for the first of the stays, with the best one last.
-fn choices(openings: [Opening], stays: [Slip]) -> List<Size> {
+// `arrival` is given if that stay's guest is at the desk.
+fn choices(openings: [Opening], stays: [Slip], arrival: Arrival? = none) -> List<Size> {
   stay = stays[0]
   var displaced = Map<Size, Int>(), fitting = List<Size>()
   for later in stays[1..] {
@@ -113,6 +140,7 @@ fn choices(openings: [Opening], stays: [Slip]) -> List<Size> {
   }
 
   for at, opening in openings {
+    if arrival is some(guest) and not guest.ready.has(opening.room) { continue }
     if opening.fits(stay) { fitting.push(at) }
   }
 

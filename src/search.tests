@@ -68,6 +68,42 @@ test "agrees with trying every room, in a tight hotel" {
   expect solved > 100 and unsolved > 100 and with_dead_end > 20
 }
 
+// The guest at the desk has the last slip, and is due on night 0.
+fn with_arrival(slips: [Slip], nights: Length, ready: [Size]) -> (List<Slip>, Arrival) {
+  guest = Slip { guest: "", room: ready[0], start: 0, end: nights, status: :expected }
+  (slips + [guest], Arrival { slip: slips.size, ready: copy ready })
+}
+
+test "finds a ready room whenever checking the guest in to one would leave a way" {
+  var rng = random.new(1), solved = 0, only_unready = 0
+  hotel = List.filled(4, Room { number: "", kind: "" })
+  for _ in 0..3000 {
+    others = List.filled_by(9, at => {
+      start = rng.below(6)
+      status: Status = if at < 3 { :repair } else { :expected }
+      end = start + 1 + if at < 3 { 0 } else { rng.below(4) }
+      Slip { guest: "", room: at % 4, start, end, status }
+    })
+
+    (slips, arrival) = with_arrival(others, 1 + rng.below(3), [rng.below(4), rng.below(4)])
+    guest = slips[arrival.slip]
+    found = find_rooms([0, 1, 2, 3], slips, arrival)
+    expect (found is not none) == arrival.ready.any(room => {
+      can_place(hotel, others + [Slip { ..guest, room, status: :in_house }])
+    })
+
+    if found is some(rooms) {
+      moved = List.filled_by(slips.size, at => Slip { ..slips[at], room: rooms[at] })
+      expect Rack.of(hotel, moved) is not none and arrival.ready.has(rooms[arrival.slip])
+      solved += 1
+    } else if can_place(hotel, slips) {
+      only_unready += 1
+    }
+  }
+
+  expect solved > 100 and only_unready > 100
+}
+
 test "without repairs, there's never a dead end" (wishes: List<Wish>) {
   slips = wishes.map(wish => {
     start = if wish.status == :in_house { 0 } else { wish.start }
@@ -76,6 +112,9 @@ test "without repairs, there's never a dead end" (wishes: List<Wish>) {
   })
 
   _ = find_rooms([0, 1, 2], slips, patience: 0)
+
+  (with_guest, arrival) = with_arrival(slips, 2, [2, 1])
+  _ = find_rooms([0, 1, 2], with_guest, arrival, patience: 0)
 }
 
 // Without looking ahead, the search took most of a minute over single bookings like these.
