@@ -1,13 +1,15 @@
 // The new room assignment. It pencils a request into the rack, and reshuffles if that clashes.
 import ./rack { Night, Rack, Room, Slip }
-import ./search
+import ./search { Arrival }
 import ./shortcut
 
-// `slip` and `room` are positions in the rack.
+// `slip` and `room` are positions in the rack. `ready_room` only assigns the room, and leaves
+// checking in to the desk.
 pub type Request =
   | book(guest: Text, kind: Text, start: Night, end: Night)
   | extend(slip: Size, end: Night)
   | repair(room: Size, start: Night, end: Night)
+  | ready_room(arrival: Arrival)
 
 pub type Verdict = placed | no_room | gave_up
 
@@ -63,8 +65,14 @@ pub fn place(edit rack: Rack, request: Request) -> Verdict {
   // The search goes first, as it's quick to rule out a full hotel. If it gives up, no way is known,
   // but there may still be a short one.
   rooms = rack.rooms_of_kind(rack.rooms[wanted[asker].room].kind)
-  known: List<Size>? = some(search.find_rooms(rooms, wanted) else return :no_room) catch _ { none }
-  way = shortcut.shortest_way(rack, wanted, asker, known) else return :gave_up
+  arrival: Arrival? = if request is :ready_room(guest) { guest } else { none }
+  known: List<Size>? = some(
+    search.find_rooms(rooms, wanted, arrival) else return :no_room
+  ) catch _ {
+    none
+  }
+
+  way = shortcut.shortest_way(rack, wanted, asker, known, arrival) else return :gave_up
   rack = with_rooms(rack.rooms, wanted, way)
   :placed
 }
@@ -108,6 +116,9 @@ spec fn is_granted(request: Request, count_before: Int, rack: Rack) -> Bool {
       and new.start == start
       and new.end == end
       and new.status == :repair
+    :ready_room(guest) => rack.slips.size == count_before
+      and guest.slip < count_before
+      and guest.ready.has(rack.slips[guest.slip].room)
   }
 }
 
@@ -116,7 +127,7 @@ fn pencil_in(rack: Rack, request: Request) -> (List<Slip>, Size)? {
   var slips = copy rack.slips
   match request {
     :book(guest, kind, start, end) => {
-      room = try least_booked(rack, kind, start, end)
+      room = try least_booked(rack, rack.rooms_of_kind(kind), start, end)
       slips.push(Slip { guest, room, start, end, status: :expected })
       (slips, rack.slips.size)
     }
@@ -128,25 +139,39 @@ fn pencil_in(rack: Rack, request: Request) -> (List<Slip>, Size)? {
       slips.push(Slip { guest: "", room, start, end, status: :repair })
       (slips, rack.slips.size)
     }
+    :ready_room(guest) => {
+      slips[guest.slip].room = try best_ready_room(rack, guest)
+      (slips, guest.slip)
+    }
   }
 }
 
-// Returns the first room of a kind that has the fewest guests to move, and nothing that can't move.
+// Returns the guest's own room if that's ready, or else the least booked of their kind that is.
+fn best_ready_room(rack: Rack, guest: Arrival) -> Size? {
+  stay = rack.slips[guest.slip]
+  if guest.ready.has(stay.room) { return stay.room }
+  if stay.status != :expected { return none }
+
+  rooms = rack.rooms_of_kind(rack.rooms[stay.room].kind).filter(room => guest.ready.has(room))
+  least_booked(rack, rooms, stay.start, stay.end)
+}
+
+// Returns the first of the rooms that has the fewest guests to move, and nothing that can't move.
 // So if a room is free, this picks the one that the old desk would.
-fn least_booked(rack: Rack, kind: Str, start: Night, end: Night) -> Size? {
-  claim if result is some(room) { room < rack.rooms.size and rack.rooms[room].kind == kind }
-  claim every free, room in rack.rooms {
-    if room.kind == kind and is_free(rack, free, start, end) {
+fn least_booked(rack: Rack, rooms: [Size], start: Night, end: Night) -> Size? {
+  claim if result is some(room) { rooms.has(room) }
+  claim every free in rooms {
+    if is_free(rack, free, start, end) {
       result is some(chosen) and is_free(rack, chosen, start, end)
     }
   }
 
   in_the_way = rack.slips.filter(slip => slip.start < end and start < slip.end)
-  prove every room in 0..rack.rooms.size {
+  prove every room in rooms {
     is_free(rack, room, start, end) == (in_the_way.count(slip => slip.room == room) == 0)
   }
 
-  rack.rooms_of_kind(kind)
+  rooms
     .filter(room => in_the_way.all(slip => slip.room != room or slip.status == :expected))
     .min_by(room => in_the_way.count(slip => slip.room == room))
 }

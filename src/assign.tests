@@ -117,6 +117,7 @@ fn check_filling(seed: u32) -> List<Text> {
       :book(_, _, _, _) => "book"
       :extend(_, _) => "extend"
       :repair(_, _, _) => "repair"
+      :ready_room(_) => panic("check_arrivals makes those requests")
     }
 
     ending = if verdict != :placed { "refused" } else if unmoved is none { "moved" } else { "fit" }
@@ -207,4 +208,75 @@ test "a way that's too long for the shortcut is still taken" {
 
 test "a booking for a kind of room that the hotel lacks is refused" {
   expect after(["", ""], :book("x", "tent", 0, 1)) == "no_room: . ."
+}
+
+// Guest x is at the desk.
+fn after_arrival(rows: [Str], ready: [Size]) -> Text {
+  slip = rack_of(rows).slips.find_where(slip => slip.guest == "x") else panic("x isn't drawn")
+  after(rows, :ready_room(Arrival { slip, ready: copy ready }))
+}
+
+test "a guest at the desk keeps a ready room, or else takes the first that's free" {
+  expect after_arrival(["", "xx"], [0, 1]) == "placed: . xx"
+  expect after_arrival(["xx", "", ".a", "..b", ""], [2, 3, 4]) == "placed: . . .a xxb ."
+}
+
+test "the ready room that's freed is the one that takes the fewest moves in all" {
+  expect after_arrival(["xx.de", ".aaaa", "bc..#"], [1, 2]) == "placed: bc.de .aaaa xx..#"
+}
+
+test "if no ready room can be freed for the whole stay, nobody moves" {
+  expect after_arrival(["xx.#", ".aaa"], [1]) == "no_room: xx.# .aaa"
+  expect after_arrival(["xx", ".#", "#", ""], [1, 2]) == "no_room: xx .# # ."
+  expect after_arrival(["xx", ""], []) == "no_room: xx ."
+}
+
+test "a ready room is freed by a way that's too long for the shortcut" {
+  var rows = List<Str>(), ready = List<Size>()
+  for _ in 0..6 {
+    rows.extend(["xxaabbccddeeffgg", ".hhiijjkkllmmnnoo"])
+    ready.push(rows.size - 1)
+  }
+
+  var rack = rack_of(rows)
+  guest = Arrival { slip: 0, ready }
+  expect shortcut.shortest_way(rack, rack.slips, 0, none, guest) is none
+  expect place(edit rack, :ready_room(guest)) == :placed and guest.ready.has(rack.slips[0].room)
+}
+
+// Fills a hotel, and then brings each guest who's due on night 0 to the desk, checking the verdict
+// and the number of moves against the model. Returns that number for each, or none if refused.
+fn check_arrivals(seed: u32) -> List<Int?> {
+  var rng = random.new(seed), full = random_opening(edit rng), endings = List<Int?>()
+  for _ in 0..25 { _ = place(edit full, random_request(edit rng, full)) }
+  for slip, stay in full.slips {
+    if stay.status != :expected or stay.start != 0 { continue }
+    ready = List.filled_by(5, at => Size(at)).filter(_ => rng.chance(0.5))
+    request: Request = :ready_room(Arrival { slip, ready })
+    var rack = copy full
+    verdict = place(edit rack, request)
+    expect verdict == if model.can_grant(full, request) { :placed } else { :no_room }
+
+    if model.granted_without_moves(full, request) is some(slips) {
+      expect rack.slips.map(one => one.room) == slips.map(one => one.room)
+    }
+
+    // The model doesn't count the guest's own move.
+    moves = moves_between(full, rack)
+    if moves > 1 { expect not model.can_grant_within(full, request, moves - 2) }
+    endings.push(if verdict == :placed { moves } else { none })
+  }
+
+  endings
+}
+
+test "a ready room is found if any choice of rooms has one, and by the fewest moves" (seed: u32) {
+  _ = check_arrivals(seed)
+}
+
+test "guests at the desk are seen to stay put, to move, to move others and to be refused" {
+  var endings = List<Int?>()
+  for seed in 0..2000 { endings.append(check_arrivals(u32(seed))) }
+  expect endings.count(seen => seen is none) >= 20
+  for moves in 0..=3 { expect endings.count(seen => seen == moves) >= 20 }
 }

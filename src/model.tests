@@ -29,7 +29,8 @@ fn can_add(rooms: [Room], placed: [Slip], rest: [Slip]) -> Bool {
 }
 
 // Returns each way to write a request into the rack with nobody moved, whether or not it clashes.
-// A booking has one for each room of its kind.
+// A booking has one for each room of its kind. A guest at the desk is checked in to their own room
+// if that's ready, or else to each ready room of its kind.
 fn ways_to_write(rack: Rack, request: Request) -> List<List<Slip>> {
   var ways = List<List<Slip>>()
   match request {
@@ -43,6 +44,17 @@ fn ways_to_write(rack: Rack, request: Request) -> List<List<Slip>> {
     }
     :repair(room, start, end) =>
       ways.push(rack.slips + [Slip { guest: "", room, start, end, status: :repair }])
+    :ready_room(guest) => for room in 0..rack.rooms.size {
+      stay = rack.slips[guest.slip]
+      if not guest.ready.has(room) or rack.rooms[room].kind != rack.rooms[stay.room].kind {
+        continue
+      }
+
+      if guest.ready.has(stay.room) and room != stay.room { continue }
+      var slips = copy rack.slips
+      slips[guest.slip] = Slip { ..stay, room, status: :in_house }
+      ways.push(slips)
+    }
   }
 
   ways
@@ -59,7 +71,7 @@ pub fn granted_without_moves(rack: Rack, request: Request) -> List<Slip>? {
 }
 
 pub fn can_grant(rack: Rack, request: Request) -> Bool {
-  ways_to_write(rack, request).first() is some(slips) and can_place(rack.rooms, slips)
+  ways_to_write(rack, request).any(slips => can_place(rack.rooms, slips))
 }
 
 // Whether the request can be granted with no more than `moves` guests leaving their rooms.

@@ -4,6 +4,7 @@
 // the next, until dozens have moved. So this tries every way with one move, then with two, and so
 // on. Each round is many times the work of the last, so in a large hotel it only finds short ways.
 import ./rack { Rack, Slip }
+import ./search { Arrival }
 
 // A try is one room for one guest. This is enough for every way of up to three moves among thirty
 // rooms of a kind, or of two among ninety.
@@ -12,11 +13,17 @@ const max_tries = 1_000_000
 // `wanted` is the rack's slips with a request pencilled in at position `asker`, and a way is a room
 // for each of them. Returns a way with the fewest moves, or `known` if it finds none that's
 // shorter.
-pub fn shortest_way(rack: Rack, wanted: [Slip], asker: Size, known: List<Size>?) -> List<Size>? {
+pub fn shortest_way(
+  rack: Rack,
+  wanted: [Slip],
+  asker: Size,
+  known: List<Size>?,
+  arrival: Arrival? = none,
+) -> List<Size>? {
   claim if result is none { known is none }
 
   moves_to_beat = if known is some(way) { moves_in(rack, way) } else { wanted.size + 1 }
-  var board = Board.new(rack, wanted, asker)
+  var board = Board.new(rack, wanted, asker, arrival)
   for moves in 1..moves_to_beat {
     if board.can_settle([asker], moves) { return board.way }
   }
@@ -38,6 +45,7 @@ fn moves_in(rack: Rack, way: [Size]) -> Int {
 type Board {
   rack: read Rack,
   slips: [Slip],
+  arrival: Arrival?,
   rooms: List<Size>,  // those of the asker's kind
   way: List<Size>,
   held: List<List<Size>>,  // the slips in each room
@@ -46,7 +54,7 @@ type Board {
 }
 
 // Everyone but the asker starts in their own room.
-fn Board.new(rack: Rack, slips: [Slip], asker: Size) -> Board {
+fn Board.new(rack: Rack, slips: [Slip], asker: Size, arrival: Arrival?) -> Board {
   var held = List.filled(rack.rooms.size, List<Size>())
   for at, slip in slips {
     if at != asker { held[slip.room].push(at) }
@@ -55,6 +63,7 @@ fn Board.new(rack: Rack, slips: [Slip], asker: Size) -> Board {
   Board {
     rack,
     slips,
+    arrival,
     rooms: rack.rooms_of_kind(rack.rooms[slips[asker].room].kind),
     way: slips.map(slip => slip.room),
     held,
@@ -69,6 +78,7 @@ fn Board.can_settle(edit self, waiting: [Size], moves: Int) -> Bool {
   slip = @slips[at]
   for room in copy @rooms {
     if room != slip.room and slip.status != :expected { continue }
+    if not search.may_take(@arrival, at, room) { continue }
     if @tries_left == 0 { return false }
     @tries_left -= 1
 
