@@ -33,11 +33,11 @@ book Larsen double 2027-01-09 2
 book Moreau suite 2027-01-08 2
 close
 
-# Wednesday: a student forgets to check that the room is ready.
+# Wednesday: Haddad comes before 101 has been cleaned, and only the new desk offers 103.
 departures
 checkin Haddad
 housekeeping
-checkin Haddad
+checkin Haddad  # a second try, which only the old desk needs
 checkin Dubois
 book Novak single 2027-01-07 3
 book Okafor double 2027-01-08 3
@@ -47,7 +47,7 @@ close
 # Thursday: the plumber can only come to 101 at the weekend.
 departures
 housekeeping
-repair 101 2027-01-09 2
+repair 101 2027-01-09 2  # with Haddad in 103, Novak has no other room, so both desks refuse
 checkin Eze
 checkin Novak
 book Quinn single 2027-01-08 1

@@ -5,6 +5,7 @@ import ./assign
 import ./desk { Assigner, Desk, Operation, Reply }
 import ./gaps
 import ./rack { Night, Rack, Room }
+import ./search { Arrival }
 
 // `rack` leaves out guests who have left and repairs that are over.
 pub type Hotel {
@@ -54,6 +55,12 @@ pub fn Hotel.apply(edit self, operation: Operation) -> Outcome {
     return Outcome { reply, moves: @close_gaps() }
   }
 
+  // The desk looks at the room last, so it has no other reason to refuse this guest.
+  is_unready = reply is :refused(:room_occupied | :room_dirty)
+  if operation is :check_in(guest) and is_unready and @assigner == :reshuffling {
+    return @check_in_elsewhere(guest) else Outcome { reply, moves }
+  }
+
   Outcome { reply, moves }
 }
 
@@ -67,6 +74,26 @@ fn Hotel.close_gaps(edit self) -> List<Move> {
   gaps.close(edit plan, @today)
   @desk.reassign(plan.slips.map(slip => slip.room))
   @follow(plan)
+}
+
+// Gives a ready room to a guest whose own isn't, and asks the desk again. Returns none if there's
+// no way, so that the desk's refusal stands.
+fn Hotel.check_in_elsewhere(edit self, guest: Str) -> Outcome? {
+  slip = @rack.slips.find_where(slip => slip.guest == guest and slip.status == :expected)
+    else panic("the desk found that guest's booking")
+  var plan = copy @rack
+  match assign.place(edit plan, :ready_room(Arrival { slip, ready: @rack.ready_rooms(@dirty) })) {
+    :no_room => return none
+    :gave_up => return Outcome { reply: :refused(:gave_up), moves: [] }
+    :placed => {}
+  }
+
+  @desk.reassign(plan.slips.map(planned => planned.room))
+  moves = @follow(plan)
+  reply = @desk.apply(:check_in(guest), _ => panic("the desk asks for no room at a check-in"))
+  @read_back()
+  if reply is not :in_room(_) { fail Fault.ignored_plan }
+  Outcome { reply, moves }
 }
 
 // Checks that the desk now has exactly the rack that was planned, and returns who has moved.

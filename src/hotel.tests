@@ -57,6 +57,13 @@ test "a desk that breaks a rule is caught" {
   expect hotel.apply(:repair("1", day(0), 1)) fails Fault.ignored_plan
 }
 
+test "a desk that refuses the ready room too is caught, since guests have moved by then" {
+  var hotel = back_to_back(:reshuffling)
+  _ = hotel.apply(:close)
+  for _ in 0..2 { Desks.apply.answer_next(:ok(:refused(:room_occupied))) }
+  expect hotel.apply(:check_in("b")) fails Fault.ignored_plan
+}
+
 // Mostly sensible operations for a busy hotel, with some mistakes.
 fn random_operation(edit rng: random.Rng, hotel: Hotel) -> Operation {
   guest = rng.choice(hotel.rack.slips)?.guest else "nobody"
@@ -125,7 +132,7 @@ test "the desks agree until the new one moves someone" (seed: u32) {
     expected = legacy.apply(operation)
     outcome = new.apply(operation)
     if not outcome.moves.is_empty() {
-      expect expected.reply is :refused(:no_room) | :closed(_)
+      expect expected.reply is :refused(:no_room | :room_occupied | :room_dirty) | :closed(_)
       return
     }
 
@@ -198,4 +205,86 @@ test "the random weeks are busy enough to have both refusals and reshuffles" {
   for seed in 0..20 { checked.append(check_refusals(:reshuffling, u32(seed))) }
   expect checked.count(outcome => outcome.reply == :refused(:no_room)) >= 20
   expect checked.count(outcome => not outcome.moves.is_empty()) >= 20
+}
+
+// Checks in a guest who's due today, and compares all that happens with the model.
+fn check_arrival(edit hotel: Hotel, guest: Str) -> Outcome {
+  before = hotel.history()
+  slip = open_booking(before, guest) else panic("that guest is due")
+  occupied = before.slips.filter(one => one.status == :in_house).map(one => one.room)
+  ready = List
+    .filled_by(before.rooms.size, at => Size(at))
+    .filter(room => not hotel.dirty[room] and not occupied.has(room))
+  request: Request = :ready_room(Arrival { slip, ready })
+
+  outcome = hotel.apply(:check_in(guest))
+  after = hotel.history()
+  if not model.can_grant(before, request) {
+    is_occupied = occupied.has(before.slips[slip].room)
+    expect outcome.reply == :refused(if is_occupied { :room_occupied } else { :room_dirty })
+    expect outcome.moves.is_empty() and after.slips == before.slips
+    return outcome
+  }
+
+  stay = after.slips[slip]
+  expect outcome.reply == :in_room("{stay.room + 1}")
+  expect stay.status == :in_house and ready.has(stay.room)
+  if model.granted_without_moves(before, request) is some(slips) { expect after.slips == slips }
+
+  var moves = List<Move>()
+  for at, was in before.slips {
+    room = after.slips[at].room
+    if room == was.room { continue }
+    moves.push(Move { guest: was.guest, from: "{was.room + 1}", to: "{room + 1}" })
+  }
+
+  // The model doesn't count the guest's own move.
+  expect outcome.moves == moves
+  if moves.size > 1 {
+    expect not model.can_grant_within(before, request, moves.size - 2)
+  }
+
+  outcome
+}
+
+// Works ten days on which guests arrive while others are still leaving and rooms are being cleaned.
+// Returns the outcomes of the check-ins.
+fn check_early_arrivals(seed: u32) -> List<Outcome> {
+  var rng = random.new(seed), hotel = Hotel.open(five_rooms(), day(0), :reshuffling)
+  var checked = List<Outcome>()
+  for today in 0..10 {
+    for at in 0..3 {
+      kind = if rng.chance(0.7) { "twin" } else { "suite" }
+      _ = hotel.apply(:book("g{today}x{at}", kind, day(today + rng.below(4)), 1 + rng.below(3)))
+    }
+
+    if rng.chance(0.5) {
+      _ = hotel.apply(:repair("{rng.between(1, 5)}", day(today + rng.below(6)), 1))
+    }
+
+    due = hotel.rack.slips.filter(slip => slip.status == :expected and slip.start == today)
+    for slip in due {
+      if rng.chance(0.5) { _ = hotel.apply(:departures) }
+      for _ in 0..2 { _ = hotel.apply(:clean("{rng.between(1, 5)}")) }
+      checked.push(check_arrival(edit hotel, slip.guest))
+    }
+
+    _ = hotel.apply(:close)
+  }
+
+  checked
+}
+
+test "a guest gets a ready room whenever there's a way, or else nothing changes" (seed: u32) {
+  _ = check_early_arrivals(seed)
+}
+
+test "the early arrivals meet both refusals, and reshuffles of each size" {
+  var checked = List<Outcome>()
+  for seed in 0..60 { checked.append(check_early_arrivals(u32(seed))) }
+  expect checked.count(outcome => outcome.reply == :refused(:room_occupied)) >= 10
+  expect checked.count(outcome => outcome.reply == :refused(:room_dirty)) >= 10
+  for moves in 1..=3 {
+    expect checked.count(outcome => outcome.moves.size == moves) >= 10
+  }
 }

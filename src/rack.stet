@@ -72,6 +72,18 @@ pub fn Rack.rooms_of_kind(self, kind: Str) -> List<Size> {
   found
 }
 
+// Returns the rooms that are clean, with nobody checked in. A guest who's due out today doesn't
+// hold their room tonight, but is in it until they leave. `dirty` has an entry for each room.
+pub fn Rack.ready_rooms(self, dirty: [Bool]) -> List<Size> {
+  var ready = List<Size>()
+  for room, is_dirty in dirty {
+    is_occupied = @slips.any(slip => slip.room == room and slip.status == :in_house)
+    if not is_dirty and not is_occupied { ready.push(room) }
+  }
+
+  ready
+}
+
 // All that a reshuffle may do to a slip: give an expected guest another room of the same kind.
 pub fn Slip.may_become(self, moved: Slip, rooms: [Room]) -> Bool {
   moved == Slip { ..self, room: moved.room }

@@ -22,9 +22,11 @@ week="$(dirname "$0")/../examples/week.txt"
 
 expect_exit 0 "$PROGRAM" run "$week"
 expect_text out 'extend Ames 2: room 201; moved Dubois from 201 to 203'
+expect_text out 'checkin Haddad: room 103; moved Haddad from 101 to 103'
 
 expect_exit 0 "$PROGRAM" run --old "$week"
 expect_text out 'extend Ames 2: refused'
+expect_text out "checkin Haddad: refused, as the room hasn't been cleaned"
 
 expect_exit 0 "$PROGRAM" compare "$week"
 expect_text out 'The desks first part ways at line 28, Tue 2027-01-05: extend Ames 2'
