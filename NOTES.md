@@ -49,4 +49,4 @@ None.
 - A chart's weeks are counted from the opening date.
 - `compare` marks each night, from the day of the operation on, when a room has different guests or
   only one desk has checked its guest in. It charts each week in which a room begins to differ, and
-  the week of the first night that a booking, an extension or a repair asked for.
+  the week of the first night that a booking, an extension, a repair or a check-in asked for.

@@ -554,3 +554,56 @@ test "a guest whom an extension moved to an occupied room isn't lost" with scena
       """)
   })
 }
+
+// The maze, booked again in an order that lets Cy in with no moves. That puts Zed in room 1, which
+// Di has left dirty. Only room 2 could take Zed's whole stay, and then there's no way for the rest.
+fn maze_at_check_in(decoys: Int) -> Text {
+  rebookings = """
+    cancel Ann
+    cancel Zed
+    cancel Bo
+    cancel g1
+    book Di twin 2027-01-01 1
+    checkin Di
+    checkout Di
+    book Zed twin 2027-01-01 19
+    book Ann twin 2027-01-19 3
+    book Bo twin 2027-01-21 3
+    book g1 twin 2027-01-02 1
+    """
+  maze(decoys, rebookings) + "\ncheckin Zed"
+}
+
+test "a check-in only blames the room if the search ends, and moves nobody" with scenarios {
+  set_time_limit(120s)
+  with_tool(() => {
+    dirty = "  checkin Zed: refused, as the room hasn't been cleaned\n"
+    gave_up = "  checkin Zed: refused, as the search for a reshuffle gave up\n"
+    expect run_command("run -", input: maze_at_check_in(7)).stdout.contains(dirty)
+
+    legacy = run_command("run --old -", input: maze_at_check_in(8)).stdout
+    expect legacy.contains(dirty)
+    expect run_command("run -", input: maze_at_check_in(8))
+      == CommandResult { stdout: legacy.replace(dirty, gave_up) }
+  })
+}
+
+test "compare charts and counts a check-in whose search gave up" with scenarios {
+  set_time_limit(120s)
+  with_tool(() => {
+    output = run_command("compare -", input: maze_at_check_in(8)).stdout
+    expect output.starts_with("""
+      The desks first part ways at line 35, Fri 2027-01-01: checkin Zed
+        Old desk: refused, as the room hasn't been cleaned
+        New desk: refused, as the search for a reshuffle gave up
+
+      Old desk
+      2027-01  Fri 1    Sat 2
+      """)
+    expect output.contains("""
+      Refused for want of a room            0         0
+      Refused as the search gave up         0         1
+      Moves before arrival                  0         0
+      """)
+  })
+}
