@@ -45,6 +45,14 @@ pub fn place(edit rack: Rack, request: Request) -> Verdict {
     }
   }
 
+  // If a ready room is free for their whole stay, the guest at the desk disturbs nobody else.
+  claim every room in 0..rack.rooms.size {
+    if request is :ready_room(guest) and can_walk_in(old rack, guest, room) {
+      result == :placed
+        and every at, was in (old rack).slips { at == guest.slip or rack.slips[at] == was }
+    }
+  }
+
   // Nobody is told that there's no room when a reshuffle would make some, unless the search missed
   // a solution to the very problem that it was given.
   claim every other: Rack {
@@ -73,7 +81,7 @@ pub fn place(edit rack: Rack, request: Request) -> Verdict {
   }
 
   way = shortcut.shortest_way(rack, wanted, asker, known, arrival) else return :gave_up
-  rack = with_rooms(rack.rooms, wanted, way)
+  rack = with_rooms(rack.rooms, wanted, arrival, way)
   :placed
 }
 
@@ -91,6 +99,14 @@ spec fn is_way(rack: Rack, request: Request, other: Rack) -> Bool {
         and rack.rooms[now.room].kind == rack.rooms[was.room].kind
         and (now.room == was.room or was.status == :expected)
     }
+}
+
+spec fn can_walk_in(rack: Rack, guest: Arrival, room: Size) -> Bool {
+  rack.slips.get(guest.slip) is some(stay)
+    and stay.status == :expected
+    and guest.ready.has(room)
+    and rack.rooms.get(room)?.kind == rack.rooms[stay.room].kind
+    and is_free(rack, room, stay.start, stay.end)
 }
 
 spec fn moves_nobody(before: Rack, after: Rack) -> Bool {
@@ -181,13 +197,17 @@ spec fn is_free(rack: Rack, room: Int, start: Int, end: Int) -> Bool {
 }
 
 // Neither the search nor the shortcut is proved, so this checks their answer.
-fn with_rooms(rooms: [Room], wanted: [Slip], found: [Size]) -> Rack {
+fn with_rooms(rooms: [Room], wanted: [Slip], arrival: Arrival?, found: [Size]) -> Rack {
   claim result.rooms == rooms and result.slips.size == wanted.size
   claim every at, was in wanted { was.may_become(result.slips[at], rooms) }
+  claim every at, slip in result.slips { search.may_take(arrival, at, slip.room) }
 
   slips = List.filled_by(wanted.size, at => Slip { ..wanted[at], room: found[at] })
   for at, was in wanted {
     if not was.may_become(slips[at], rooms) { panic("the search made a move that isn't allowed") }
+    if not search.may_take(arrival, at, slips[at].room) {
+      panic("the search chose a room that isn't ready")
+    }
   }
 
   Rack.of(rooms, slips) else panic("the search left a clash")

@@ -2,7 +2,7 @@
 // so the rack is read back and checked after every operation.
 import time
 import ./assign
-import ./desk { Assigner, Desk, Operation, Reply }
+import ./desk { Assigner, Desk, Desks, Operation, Reply }
 import ./gaps
 import ./rack { Night, Rack, Room }
 import ./search { Arrival }
@@ -79,6 +79,14 @@ fn Hotel.close_gaps(edit self) -> List<Move> {
 // Gives a ready room to a guest whose own isn't, and asks the desk again. Returns none if there's
 // no way, so that the desk's refusal stands.
 fn Hotel.check_in_elsewhere(edit self, guest: Str) -> Outcome? {
+  // A check-in that's refused leaves all assignments exactly as they were, here and in Python.
+  claim if succeeds and result?.reply is not some(:in_room(_)) {
+    @rack == old @rack and Desks.reassign never called and Desks.apply never called
+  }
+
+  // The room is only blamed if there's no way, and not if the search gave up.
+  claim if succeeds and result is none { assign.place returned :no_room }
+
   slip = @rack.slips.find_where(slip => slip.guest == guest and slip.status == :expected)
     else panic("the desk found that guest's booking")
   var plan = copy @rack

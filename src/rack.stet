@@ -75,6 +75,13 @@ pub fn Rack.rooms_of_kind(self, kind: Str) -> List<Size> {
 // Returns the rooms that are clean, with nobody checked in. A guest who's due out today doesn't
 // hold their room tonight, but is in it until they leave. `dirty` has an entry for each room.
 pub fn Rack.ready_rooms(self, dirty: [Bool]) -> List<Size> {
+  claim every room: Size {
+    result.has(room)
+      == (room < dirty.size and not dirty[room] and every slip in @slips {
+        if slip.status == :in_house { slip.room != room }
+      })
+  }
+
   var ready = List<Size>()
   for room, is_dirty in dirty {
     is_occupied = @slips.any(slip => slip.room == room and slip.status == :in_house)
