@@ -16,12 +16,16 @@ OPENING = date(2027, 1, 4)
 KINDS = ["single", "double", "suite"]
 
 
-def make_script():
+def make_script(early_arrivals=False):
+    """With early_arrivals, guests come before the last have left, and half the rooms are dirty."""
     rng = random.Random(1)
     lines = [f"open {OPENING}"] + [f"rooms {KINDS[room % 3]} {room}" for room in range(ROOMS)]
     arrivals = {}
     for day in range(DAYS):
-        lines += ["departures", "housekeeping"]
+        if early_arrivals:
+            lines += [f"clean {room}" for room in rng.sample(range(ROOMS), ROOMS // 2)]
+        else:
+            lines += ["departures", "housekeeping"]
         for number in range(ROOMS // 2):
             guest, start = f"g{day}x{number}", day + rng.randrange(14)
             arrivals.setdefault(start, []).append(guest)
@@ -44,6 +48,10 @@ def rack(script, *arguments):
     output = subprocess.run(command, input=script, stdout=subprocess.PIPE, text=True, check=True).stdout
     print(f"{' '.join(arguments)}: {time.monotonic() - began:.1f} s")
     return output
+
+
+def guests_listed(answer, label):
+    return re.findall(r"\w+", answer.partition(f"{label}: ")[2].partition(";")[0])
 
 
 def check_transcript(transcript):
@@ -76,12 +84,43 @@ def check_transcript(transcript):
             case ["checkin", guest]:
                 assert stays[guest][0] == int(room[1]), (operation, answer)
                 in_house.add(guest)
+            case ["close"]:
+                for guest in guests_listed(answer, "no-shows"):
+                    assert guest not in in_house, (operation, answer)
+                    del stays[guest]
 
         for key in touched:
             number, start, end = stays[key]
             sharing = [s for s in stays.values() if s[0] == number and s[1] < end and start < s[2]]
             assert len(sharing) == 1, (operation, answer)
 
+
+def check_readiness(transcript):
+    """Checks that each guest got a ready room, in a script that leaves check-outs to the close."""
+    occupants, dirty, repairs, today = {}, set(), [], OPENING
+    for operation, answer in re.findall(r"^  (.+?): (?=room|done|\d)(.*)$", transcript, re.M):
+        match operation.split():
+            case ["checkin", guest]:
+                room = re.match(r"room (\d+)", answer)[1]
+                assert room not in dirty and room not in occupants.values(), (operation, answer)
+                occupants[guest] = room
+            case ["clean", room]:
+                dirty.discard(room)
+            case ["repair", room, start, nights]:
+                first = date.fromisoformat(start)
+                repairs.append((room, first, first + timedelta(int(nights))))
+            case ["close"]:
+                dirty.update(occupants.values())
+                dirty.update(room for room, start, end in repairs if start <= today < end)
+                for guest in guests_listed(answer, "checked out late"):
+                    del occupants[guest]
+                today += timedelta(1)
+
+
+early = rack(make_script(early_arrivals=True), "run")
+check_transcript(early)
+check_readiness(early)
+assert re.search(r"^  checkin .*; moved .*, ", early, re.M), "no check-in needed a reshuffle"
 
 script = make_script()
 check_transcript(rack(script, "run"))
