@@ -3,7 +3,13 @@
 A hospitality school's hotel has an old Python front desk, legacy/front_desk.py, which gives each
 booking the first free room and never changes it. `rack` takes over its room assignment. When a
 booking, an extension or a repair clashes, it moves guests who haven't arrived yet, and after each
-nightly close it moves them to close gaps. Arrivals, cleaning and the close stay in Python.
+nightly close it moves them to close gaps.
+
+It also chooses the room at check-in. A room is *ready* when it's clean and nobody is checked in to
+it. A guest whose own room isn't ready gets one of their kind that is, for their whole stay, if need
+be by moving guests who haven't arrived. The rest of arrivals, cleaning and the close stay in Python.
+
+    checkin Haddad: room 103; moved Haddad from 101 to 103
 
 ## Running it
 Building needs Stet, Python 3.11 or later and a C compiler. Keep main.foreign beside the program.
@@ -45,7 +51,7 @@ Lines end with LF or CR LF.
 | `book Ames double 2027-01-04 2` | Books a kind of room, from a date, for some nights. |
 | `extend Ames 1`, `cancel Ames` | Adds nights, or cancels before arrival. |
 | `repair 201 2027-01-09 2` | Takes a room out of use. |
-| `checkin Ames`, `checkout Ames` | Checking in needs the room to be empty and clean. |
+| `checkin Ames`, `checkout Ames` | Checking in needs a ready room. The old desk only tries the guest's own. |
 | `departures` | Checks out everyone who's due to leave today. |
 | `clean 201`, `housekeeping` | Cleans one room, or all of them. |
 | `close` | Checks out anyone overdue, releases no-shows, and starts the next day. |
@@ -56,6 +62,10 @@ The desks may give one guest different rooms, so `departures` and `housekeeping`
 **Proved** of the assignment code, for every rack:
 - If a reshuffle can't place everyone, its plan leaves all assignments exactly as they were.
 - A booking, an extension or a repair that fits as things stand is granted, and moves nobody.
+- The rooms that count as ready are just those that are clean, with nobody checked in. If one of a
+  guest's kind is free for their whole stay, asking for a ready room gets one, and moves nobody else.
+- If looking for a ready room ends in a refusal, Python is told to change nothing. The refusal about
+  the guest's own room is only left standing if assignment answered "no room".
 - Assignment answers "no room" only if no reshuffle would make room, or else the search was given a
   problem that has a solution and missed it. That it never misses one is only tested.
 - Assignment answers "gave up" only when the search does, and no way with few moves was found either.
@@ -72,6 +82,7 @@ none. What counts as a difference, and drawing those weeks, are only tested.
 **Checked on every call,** with a proof that the check can't be skipped:
 - The answer to a clash double-books no room, moves only guests who haven't arrived, and
   keeps everyone's booking, dates and kind of room, apart from the extension that was asked for.
+- A reshuffle for a check-in gives the guest one of the rooms that it was told are ready.
 - Closing gaps moves guests only if that leaves fewer gaps.
 
 **Checked after every operation,** since nothing is proved about Python: neither desk has two
@@ -84,6 +95,9 @@ the new desk asks for rooms or closes gaps, its rack ends up exactly as planned.
   each compared with trying every room. With twelve, the search has to find a way that was planted.
 - A reshuffle moves as few guests as it can, within the limit in NOTES.md. In five rooms that's
   compared with trying every move. In twenty, a booking has to match a short way that was planted.
+- Through random weeks in five rooms, nobody is checked in to a room that isn't ready, or refused
+  when trying every room finds a way. They keep their own ready room, or get the first that's free, and
+  the answer lists every move. That covers when the desk looks for a room, and which it offers.
 - A search that gives up is printed and counted as that, and not as a full hotel.
 - Without repairs, as few gaps are left as possible. With them, moving any one guest wouldn't
   leave fewer, and nor would trading the guests after a gap with a room that's vacated that day.
