@@ -64,8 +64,8 @@ The desks may give one guest different rooms, so `departures` and `housekeeping`
 - A booking, an extension or a repair that fits as things stand is granted, and moves nobody.
 - The rooms that count as ready are just those that are clean, with nobody checked in. If one of a
   guest's kind is free for their whole stay, asking for a ready room gets one, and moves nobody else.
-- If looking for a ready room ends in a refusal, Python is told to change nothing. The refusal about
-  the guest's own room is only left standing if assignment answered "no room".
+- If looking for a ready room ends in a refusal, Python is told to change nothing. It only falls
+  back on the refusal about the guest's own room if assignment answered "no room".
 - Assignment answers "no room" only if no reshuffle would make room, or else the search was given a
   problem that has a solution and missed it. That it never misses one is only tested.
 - Assignment answers "gave up" only when the search does, and no way with few moves was found either.
