@@ -7,27 +7,35 @@ None.
 1. No room holds two bookings on the same night, or a booking on a night when it's under repair.
 2. A guest who has checked in is never moved, even for a repair or their own extension.
 3. If a reshuffle can't place everyone it disturbs, all assignments stay exactly as they were.
-4. A reshuffle changes only room numbers: nobody loses their booking, their dates or their kind of room.
-5. Nobody is told that there's no room when moving guests who haven't arrived would make room.
+4. A reshuffle changes only room numbers: nobody loses their booking or their dates.
+5. Nobody is told that there's no room when moving guests who haven't arrived, among the kinds that
+   they're allowed, would make room.
 6. Both desks get the same operations, and the place where they first part ways is never missed.
 7. Nobody is checked in to a room that's dirty, or that the last guest hasn't left.
-8. The new desk never tells a guest that their room isn't ready when moving guests who haven't arrived
-   would give them a ready room of their kind for their whole stay.
+8. The new desk never tells a guest that their room isn't ready when moving guests who haven't arrived,
+   among the kinds that they're allowed, would give them a ready room for their whole stay.
 9. A check-in that's refused leaves all assignments exactly as they were.
+10. Every guest always has the kind that they booked, or one that the script ranks above it.
+11. Nobody goes up a kind when the request could be met with nobody going up.
 
 ## Other rules
 - Only room assignment is replaced, which includes the choice of a room at check-in. The rest of
   arrivals, cleaning and the nightly close stay in Python on both sides.
 - A room is ready when it's clean and nobody is checked in to it. Only a check-in looks at that.
-- A guest whose own room is ready keeps it. Otherwise the new desk gives them the first ready room of
-  their kind that's free for their whole stay, in the script's order, or else reshuffles to free one.
-  That may move another guest who's due today to a room that isn't ready.
+- A guest whose own room is ready keeps it, upgraded or not. Otherwise the new desk finds them a ready
+  room for their whole stay. That may move another guest who's due today to a room that isn't ready.
+- The new desk takes the way with the fewest steps up, and then the fewest moves. A step is one guest
+  going one kind higher than they hold or, for a new booking, than they ask for. Going down is none.
+- Where nobody else moves, a guest who's booking or checking in gets the lowest kind that will do, and
+  its first such room in the script's order.
+- If the search for a way with nobody going up gives up, so does the request, even if a better room is
+  free. Taking that room could break rule 11.
 - A check-in's other refusals come first. One that finds no ready room is refused in the old desk's
   words, about the guest's own room, and isn't counted under "Refused for want of a room".
 - A check-in's answer lists every move, the guest's own included, in the order that the bookings were
   made. `compare` counts them all under "Moves before arrival".
 - A booking takes the first free room of its kind, as at the old desk, so the desks only part ways
-  when the new one moves someone, or gives up.
+  when the new one moves or upgrades someone, or gives up.
 - A search may give up at its limit of 100,000 dead ends, if it says so and changes nothing. There may
   then be a way. It takes future repairs: twenty or more in random trials of a sold-out hotel, or nine
   in a script that's made for the purpose. A check-in has one search, however many rooms are ready.
@@ -36,12 +44,16 @@ None.
   covers three moves among thirty rooms of a kind, or two among ninety. Beyond that it may move many
   more than it has to, but nobody whose old room ends up free for their stay, apart from a guest who's
   checking in.
-- Gaps are closed after each nightly close.
+- After each nightly close, each upgraded guest who hasn't arrived drops to the first free room of the
+  lowest kind that they're allowed, if that's lower than they hold. That goes in booking order, and
+  again until nobody can drop. Then gaps are closed, which changes nobody's kind. A room that this
+  frees waits for the next close. The answer lists each guest once, from their old room to their last.
 - Closing gaps leaves none that moving one guest would close, and may move a guest who's due on the
   day that has just begun. With future repairs, it may leave some that several moves would close.
 - A room becomes dirty at check-out, and at a close if it was slept in or under repair.
 - A guest who checks out early frees the rest of their nights. One who leaves on the day that they
   came isn't on the chart.
+- `rooms` lines may follow the `upgrades` line, and add rooms to a kind that it ranks.
 - Names have to match exactly, in case and down to how an accent is encoded.
 - A name can have one open booking at a time, and is free again once that's over.
 - A repair is refused if it overlaps another in the same room.
