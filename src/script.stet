@@ -1,11 +1,12 @@
-// Reads a script: the hotel's rooms and opening date, and then one desk operation on each line.
+// Reads a script: the hotel's rooms, ranking and opening date, and then an operation on each line.
 import time
 import ./desk { NightCount, Operation }
 import ./rack { Room }
+import ./ranking { Ranking }
 
 // `text` is the line's words, without its comment.
 pub data Step { line: Int, text: Text, operation: Operation }
-pub data Script { opening: time.Date, rooms: List<Room>, steps: List<Step> }
+pub data Script { opening: time.Date, rooms: List<Room>, ranking: Ranking, steps: List<Step> }
 
 pub data Mistake { line: Int, message: Text }
 type Problem { message: Text }
@@ -64,7 +65,12 @@ fn parse_operation(words: [Str]) -> Operation {
 }
 
 // A script as far as it has been read.
-type Draft { opening: time.Date? = none, rooms: List<Room> = [], steps: List<Step> = [] }
+type Draft {
+  opening: time.Date? = none,
+  rooms: List<Room> = [],
+  ranking: Ranking = Ranking {},
+  steps: List<Step> = [],
+}
 
 fn Draft.add_rooms(edit self, kind: Str, numbers: [Str]) {
   if not @steps.is_empty() {
@@ -78,6 +84,25 @@ fn Draft.add_rooms(edit self, kind: Str, numbers: [Str]) {
 
     @rooms.push(Room { number, kind })
   }
+}
+
+// The message gives all that's wrong with the line, so that it names every kind at fault.
+fn Draft.rank_kinds(edit self, kinds: [Str]) {
+  var faults = List<Text>()
+  if not @steps.is_empty() { faults.push("`upgrades` has to come before any operation") }
+  if not @ranking.kinds.is_empty() { faults.push("there's already an `upgrades` line") }
+  if kinds.is_empty() { faults.push("expected `upgrades KIND KIND...`") }
+  if kinds is [only] { faults.push("`upgrades` needs another kind besides {only}") }
+  for at, kind in kinds {
+    if not @rooms.any(room => room.kind == kind) {
+      faults.push_unique("no earlier `rooms` line gives the kind {kind}")
+    } else if kinds[..at].has(kind) {
+      faults.push_unique("the kind {kind} is listed twice")
+    }
+  }
+
+  if not faults.is_empty() { fail Problem { message: faults.join("; ") } }
+  @ranking = Ranking { kinds: kinds.map(kind => "{kind}") }
 }
 
 fn Draft.add_line(edit self, line: Int, bytes: [u8]) {
@@ -100,6 +125,7 @@ fn Draft.add_line(edit self, line: Int, bytes: [u8]) {
       @opening = parse_date(date)
     }
     ["rooms", kind, _, ..] => @add_rooms(kind, words[2..])
+    ["upgrades", ..] => @rank_kinds(words[1..])
     else => {
       operation = parse_operation(words)
       @require_hotel()
@@ -129,5 +155,5 @@ pub fn parse(source: [u8]) -> Script {
   }
 
   opening = draft.opening else panic("require_hotel saw an opening date")
-  Script { opening, rooms: draft.rooms, steps: draft.steps }
+  Script { opening, rooms: draft.rooms, ranking: draft.ranking, steps: draft.steps }
 }

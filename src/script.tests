@@ -98,4 +98,23 @@ test "a mistake names its line" {
   expect mistake(concat([hotel, [0xff]])) == "3: this isn't UTF-8"
 }
 
+test "an upgrades line ranks kinds in its own order, and more rooms may follow it" {
+  script = parse("rooms suite 3\n{hotel}upgrades twin suite\nrooms twin 4\nrooms tent 5\nclose")
+  expect script.ranking.kinds == ["twin", "suite"] and script.steps.size == 1
+  expect parse(hotel).ranking.kinds.is_empty()
+}
+
+test "a mistake in an upgrades line names every kind at fault" {
+  start = "{hotel}rooms suite 3\n"
+  line = "upgrades twin suite\n"
+  unknown = "no earlier `rooms` line gives the kind"
+  expect mistake("{start}close\n{line}") == "5: `upgrades` has to come before any operation"
+  expect mistake("{start}{line}{line}") == "5: there's already an `upgrades` line"
+  expect mistake("{start}upgrades") == "4: expected `upgrades KIND KIND...`"
+  expect mistake("{start}upgrades twin") == "4: `upgrades` needs another kind besides twin"
+  expect mistake("{start}upgrades twin suite twin") == "4: the kind twin is listed twice"
+  expect mistake("{hotel}{line}rooms suite 3") == "3: {unknown} suite"
+  expect mistake("{start}upgrades tent twin Suite") == "4: {unknown} tent; {unknown} Suite"
+}
+
 test "any bytes are read or refused" (bytes: List<u8>) { _ = mistake(concat([hotel, bytes])) }
