@@ -27,8 +27,9 @@ class Room(object):
 class Slip(object):
     """A booking or a repair in the rack. It holds its room from start until the morning of end."""
 
-    def __init__(self, guest, room, start, end, status):
+    def __init__(self, guest, kind, room, start, end, status):
         self.guest = guest
+        self.kind = kind  # as it was booked
         self.room = room
         self.start = start
         self.end = end
@@ -77,7 +78,7 @@ class FrontDesk(object):
             raise Refused("name_taken")
         end = self.end_of(start, nights)
         room = self.room_for_booking(guest, kind, start, end)
-        self.rack.append(Slip(guest, room, start, end, EXPECTED))
+        self.rack.append(Slip(guest, kind, room, start, end, EXPECTED))
         return room
 
     def extend(self, guest, nights):
@@ -97,7 +98,7 @@ class FrontDesk(object):
         room = self.room(number)
         end = self.end_of(start, nights)
         self.make_way_for_repair(room, start, end)
-        self.rack.append(Slip("", room, start, end, REPAIR))
+        self.rack.append(Slip("", room.kind, room, start, end, REPAIR))
 
     # Arrivals and departures
 

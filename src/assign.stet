@@ -1,5 +1,5 @@
 // The new room assignment. It pencils a request into the rack, and reshuffles if that clashes.
-import ./rack { Night, Rack, Room, Slip }
+import ./rack { Night, Rack, Slip }
 import ./search { Arrival }
 import ./shortcut
 
@@ -65,7 +65,7 @@ pub fn place(edit rack: Rack, request: Request) -> Verdict {
   claim (result == :gave_up) == (search.find_rooms failed _ and shortcut.shortest_way returned none)
 
   (wanted, asker) = pencil_in(rack, request) else return :no_room
-  if Rack.of(rack.rooms, wanted) is some(unmoved) {
+  if Rack.of(rack.rooms, wanted, rack.ranking) is some(unmoved) {
     rack = unmoved
     return :placed
   }
@@ -81,7 +81,7 @@ pub fn place(edit rack: Rack, request: Request) -> Verdict {
   }
 
   way = shortcut.shortest_way(rack, wanted, asker, known, arrival) else return :gave_up
-  rack = with_rooms(rack.rooms, wanted, arrival, way)
+  rack = with_rooms(rack, wanted, arrival, way)
   :placed
 }
 
@@ -144,7 +144,7 @@ fn pencil_in(rack: Rack, request: Request) -> (List<Slip>, Size)? {
   match request {
     :book(guest, kind, start, end) => {
       room = try least_booked(rack, rack.rooms_of_kind(kind), start, end)
-      slips.push(Slip { guest, room, start, end, status: :expected })
+      slips.push(Slip { guest, kind, room, start, end, status: :expected })
       (slips, rack.slips.size)
     }
     :extend(slip, end) => {
@@ -152,7 +152,7 @@ fn pencil_in(rack: Rack, request: Request) -> (List<Slip>, Size)? {
       (slips, slip)
     }
     :repair(room, start, end) => {
-      slips.push(Slip { guest: "", room, start, end, status: :repair })
+      slips.push(Slip { guest: "", kind: rack.rooms[room].kind, room, start, end, status: :repair })
       (slips, rack.slips.size)
     }
     :ready_room(guest) => {
@@ -197,18 +197,21 @@ spec fn is_free(rack: Rack, room: Int, start: Int, end: Int) -> Bool {
 }
 
 // Neither the search nor the shortcut is proved, so this checks their answer.
-fn with_rooms(rooms: [Room], wanted: [Slip], arrival: Arrival?, found: [Size]) -> Rack {
-  claim result.rooms == rooms and result.slips.size == wanted.size
-  claim every at, was in wanted { was.may_become(result.slips[at], rooms) }
+fn with_rooms(rack: Rack, wanted: [Slip], arrival: Arrival?, found: [Size]) -> Rack {
+  claim result.rooms == rack.rooms and result.slips.size == wanted.size
+  claim every at, was in wanted { was.may_become(result.slips[at], rack.rooms) }
   claim every at, slip in result.slips { search.may_take(arrival, at, slip.room) }
 
   slips = List.filled_by(wanted.size, at => Slip { ..wanted[at], room: found[at] })
   for at, was in wanted {
-    if not was.may_become(slips[at], rooms) { panic("the search made a move that isn't allowed") }
+    if not was.may_become(slips[at], rack.rooms) {
+      panic("the search made a move that isn't allowed")
+    }
+
     if not search.may_take(arrival, at, slips[at].room) {
       panic("the search chose a room that isn't ready")
     }
   }
 
-  Rack.of(rooms, slips) else panic("the search left a clash")
+  Rack.of(rack.rooms, slips, rack.ranking) else panic("the search left a clash")
 }

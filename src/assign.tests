@@ -1,5 +1,6 @@
 import random
 import ./model
+import ./rack { Room }
 import ./sketch { drawn, rack_of }
 
 fn after(rows: [Str], request: Request) -> Text {
@@ -66,7 +67,14 @@ fn random_opening(edit rng: random.Rng) -> Rack {
   var slips = List<Slip>()
   for room in 0..5 {
     if rng.chance(0.5) { continue }
-    slips.push(Slip { guest: "G{room}", room, start: -1, end: rng.below(4), status: :in_house })
+    slips.push(Slip {
+      guest: "G{room}",
+      kind: mixed_rooms()[room].kind,
+      room,
+      start: -1,
+      end: rng.below(4),
+      status: :in_house,
+    })
   }
 
   Rack.of(mixed_rooms(), slips) else panic("each has a room of their own")
@@ -152,6 +160,7 @@ fn full_rack(edit rng: random.Rng) -> Rack {
       guest = if is_repair { "" } else { "g{slips.size}" }
       slips.push(Slip {
         guest,
+        kind: "twin",
         room,
         start,
         end,
@@ -201,7 +210,7 @@ test "a way that's too long for the shortcut is still taken" {
   var rows = List<Str>()
   for _ in 0..6 { rows.extend(["..aabbccddeeffgg", "ZZ.hhiijjkkllmmnn"]) }
   var rack = rack_of(rows)
-  wish = Slip { guest: "x", room: 0, start: 1, end: 3, status: :expected }
+  wish = Slip { guest: "x", kind: "twin", room: 0, start: 1, end: 3, status: :expected }
   expect shortcut.shortest_way(rack, rack.slips + [wish], rack.slips.size, none) is none
   expect place(edit rack, :book("x", "twin", 1, 3)) == :placed
 }

@@ -14,8 +14,22 @@ test "a week has a bar for each stay, and marks where it's told to" {
 
 test "long and wide names keep to their nights, and a chart stops with the calendar" {
   slips = [
-    Slip { guest: "Featherstone", room: 0, start: 2_932_894, end: 2_932_895, status: :departed },
-    Slip { guest: "山田", room: 0, start: 2_932_895, end: 2_932_896, status: :expected },
+    Slip {
+      guest: "Featherstone",
+      kind: "twin",
+      room: 0,
+      start: 2_932_894,
+      end: 2_932_895,
+      status: :departed,
+    },
+    Slip {
+      guest: "山田",
+      kind: "twin",
+      room: 0,
+      start: 2_932_895,
+      end: 2_932_896,
+      status: :expected,
+    },
   ]
   rack = Rack.of([Room { number: "1", kind: "twin" }], slips) else panic("those don't clash")
   expect draw(rack, 2_932_894) == """

@@ -36,8 +36,8 @@ pub data Comparison {
 }
 
 pub fn compare(script: Script) -> Comparison {
-  var legacy = Hotel.open(script.rooms, script.opening, :legacy)
-  var new = Hotel.open(script.rooms, script.opening, :reshuffling)
+  var legacy = Hotel.open(script.rooms, script.opening, :legacy, script.ranking)
+  var new = Hotel.open(script.rooms, script.opening, :reshuffling, script.ranking)
   var comparison = Comparison {}
   for step in script.steps {
     day = new.today

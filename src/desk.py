@@ -7,6 +7,7 @@ from stet import (
 )
 
 EPOCH = date(1970, 1, 1).toordinal()
+STATUSES = {status.value: status for status in Status}  # This is quicker than calling Status.
 
 
 def night(day):
@@ -101,7 +102,10 @@ class Desk:
 
     def view(self, history):
         slips = [
-            Slip(s.guest, self.positions[s.room], night(s.start), night(s.end), Status(s.status))
+            Slip(
+                s.guest, s.kind, self.positions[s.room], night(s.start), night(s.end),
+                STATUSES[s.status],
+            )
             for s in (self.desk.rack if history else open_slips(self.desk))
         ]
         return View(night(self.desk.today), slips, [room.dirty for room in self.desk.rooms])

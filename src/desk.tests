@@ -15,7 +15,7 @@ test "a stay goes from booking to check-out" {
   expect desk.ask(:check_in("Ann")) == :in_room("7")
   expect desk.ask(:close) == :closed(NightReport { rooms_sold: 1, no_shows: [], overdue: [] })
 
-  ann = Slip { guest: "Ann", room: 0, start: 0, end: 1, status: :in_house }
+  ann = Slip { guest: "Ann", kind: "twin", room: 0, start: 0, end: 1, status: :in_house }
   expect desk.view(false) == View { today: 1, slips: [ann], dirty: [true] }
   expect desk.ask(:departures) == :checked_out(["Ann"])
   expect desk.ask(:clean("7")) == :done

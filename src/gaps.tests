@@ -133,7 +133,7 @@ fn random_rack(edit rng: random.Rng, tonight: Night) -> Rack {
         :expected
       }
 
-      slips.push(Slip { guest: "g{slips.size}", room, start, end, status })
+      slips.push(Slip { guest: "g{slips.size}", kind: rooms[room].kind, room, start, end, status })
       start = end + rng.below(3)
     }
   }

@@ -5,6 +5,7 @@ import ./assign
 import ./desk { Assigner, Desk, Desks, Operation, Reply }
 import ./gaps
 import ./rack { Night, Rack, Room }
+import ./ranking { Ranking }
 import ./search { Arrival }
 
 // `rack` leaves out guests who have left and repairs that are over.
@@ -26,11 +27,16 @@ pub table Fault | message: Str {
   ignored_plan  | "the Python desk didn't keep the rooms that it was given"
 }
 
-pub fn Hotel.open(rooms: [Room], opening: time.Date, assigner: Assigner) -> Hotel {
+pub fn Hotel.open(
+  rooms: [Room],
+  opening: time.Date,
+  assigner: Assigner,
+  ranking: Ranking = Ranking {},
+) -> Hotel {
   Hotel {
     desk: Desk.open(rooms, opening, assigner),
     assigner,
-    rack: Rack.of(rooms, []) else panic("an empty rack has no clash"),
+    rack: Rack.of(rooms, [], ranking) else panic("an empty rack has no clash"),
     today: opening.day_number(),
     dirty: List.filled(rooms.size, false),
   }
@@ -66,7 +72,7 @@ pub fn Hotel.apply(edit self, operation: Operation) -> Outcome {
 
 // The rack with every night that has been worked.
 pub fn Hotel.history(self) -> Rack {
-  Rack.of(@rack.rooms, @desk.view(true).slips) else fail Fault.clash
+  Rack.of(@rack.rooms, @desk.view(true).slips, @rack.ranking) else fail Fault.clash
 }
 
 fn Hotel.close_gaps(edit self) -> List<Move> {
@@ -126,7 +132,7 @@ fn Hotel.follow(edit self, plan: Rack) -> List<Move> {
 
 fn Hotel.read_back(edit self) {
   view = @desk.view(false)
-  now = Rack.of(@rack.rooms, view.slips) else fail Fault.clash
+  now = Rack.of(@rack.rooms, view.slips, @rack.ranking) else fail Fault.clash
   for was in @rack.slips {
     if was.status != :in_house { continue }
     if now.slips.any(slip => slip.guest == was.guest and slip.room != was.room) {

@@ -61,7 +61,7 @@ test "a script that can't be read runs no operation" with scenarios {
 }
 
 test "a Python desk that double-books stops the run, and nothing is charted" with scenarios {
-  slip = Slip { guest: "Ann", room: 0, start: 0, end: 1, status: :expected }
+  slip = Slip { guest: "Ann", kind: "twin", room: 0, start: 0, end: 1, status: :expected }
   Desks.view.answer_next(View { today: 0, slips: [slip, slip], dirty: [false, false] })
   with_tool(() => {
     expect run_command("compare extension")

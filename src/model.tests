@@ -36,14 +36,16 @@ fn ways_to_write(rack: Rack, request: Request) -> List<List<Slip>> {
   match request {
     :book(guest, kind, start, end) => for room in 0..rack.rooms.size {
       if rack.rooms[room].kind != kind { continue }
-      ways.push(rack.slips + [Slip { guest, room, start, end, status: :expected }])
+      ways.push(rack.slips + [Slip { guest, kind, room, start, end, status: :expected }])
     }
     :extend(slip, end) => {
       ways.push(copy rack.slips)
       ways[0][slip].end = end
     }
-    :repair(room, start, end) =>
-      ways.push(rack.slips + [Slip { guest: "", room, start, end, status: :repair }])
+    :repair(room, start, end) => ways.push(
+      rack.slips
+        + [Slip { guest: "", kind: rack.rooms[room].kind, room, start, end, status: :repair }]
+    )
     :ready_room(guest) => for room in 0..rack.rooms.size {
       stay = rack.slips[guest.slip]
       if not guest.ready.has(room) or rack.rooms[room].kind != rack.rooms[stay.room].kind {

@@ -1,5 +1,6 @@
 // The room rack: which booking or repair holds which room on which nights.
 import time
+import ./ranking { Ranking }
 
 // A night is named by the day number of the date on which it begins.
 pub type Night = time.DayNumber
@@ -8,22 +9,30 @@ pub data Room { number: Text, kind: Text }
 pub type Status = expected | in_house | departed | repair
 
 // A booking or a repair. It holds its room from `start` until the morning of `end`. `room` is a
-// position in the rack's rooms, and a repair's `guest` is empty.
-pub data Slip { guest: Text, room: Size, start: Night, end: Night, status: Status }
+// position in the rack's rooms, and `kind` is the kind that was booked. A repair's `guest` is
+// empty, and its `kind` is its room's.
+pub data Slip { guest: Text, kind: Text, room: Size, start: Night, end: Night, status: Status }
   where start < end
 
 pub fn Slip.covers(self, night: Int) -> Bool { @start <= night < @end }
 pub fn Slip.overlaps(self, other: Slip) -> Bool { @start < other.end and other.start < @end }
 pub fn Slip.clashes(self, other: Slip) -> Bool { @room == other.room and @overlaps(other) }
 
-pub type Rack { pub readonly rooms: List<Room>, pub readonly slips: List<Slip> }
-  claim is_sound(@rooms, @slips)
+pub type Rack {
+  pub readonly rooms: List<Room>,
+  pub readonly slips: List<Slip>,
+  pub readonly ranking: Ranking,
+}
+  claim is_sound(@rooms, @slips, @ranking)
 
-// Every slip is in a room that exists, and no two clash.
-spec fn is_sound(rooms: [Room], slips: [Slip]) -> Bool {
-  (every slip in slips { slip.room < rooms.size }) and every i in 0..slips.size {
-    every j in 0..i { not slips[i].clashes(slips[j]) }
-  }
+// Every slip is in a room that exists, of a kind that it's allowed, and no two clash.
+spec fn is_sound(rooms: [Room], slips: [Slip], ranking: Ranking) -> Bool {
+  (every slip in slips {
+    slip.room < rooms.size and ranking.allows(slip.kind, rooms[slip.room].kind)
+  })
+    and every i in 0..slips.size {
+      every j in 0..i { not slips[i].clashes(slips[j]) }
+    }
 }
 
 // The same rule in a guest's words, and without the help of `clashes`.
@@ -42,16 +51,31 @@ pub proof fn a_clash_is_a_shared_night(a: Slip, b: Slip) {
   claim a.room == b.room and a.start <= night < a.end and b.start <= night < b.end
 }
 
-// Returns none if two slips clash, or one is in a room that doesn't exist.
-pub fn Rack.of(rooms: [Room], slips: [Slip]) -> Rack? {
-  claim (result is not none) == is_sound(rooms, slips)
-  claim if result is some(rack) { rack.rooms == rooms and rack.slips == slips }
+// Every guest has the kind that they booked, or one that the script lists after it. This too is
+// without the help of `allows`.
+pub proof fn nobody_has_less_than_they_booked(rack: Rack, slip: Slip) {
+  require rack.slips.has(slip)
+
+  spec kinds = rack.ranking.kinds
+  spec given = rack.rooms[slip.room].kind
+  claim given == slip.kind or any high in 0..kinds.size {
+    kinds[high] == given and any low in 0..high { kinds[low] == slip.kind }
+  }
+}
+
+// Returns none if two slips clash, or one is in a room that doesn't exist or that it isn't allowed.
+pub fn Rack.of(rooms: [Room], slips: [Slip], ranking: Ranking = Ranking {}) -> Rack? {
+  claim (result is not none) == is_sound(rooms, slips, ranking)
+  claim if result is some(rack) {
+    rack.rooms == rooms and rack.slips == slips and rack.ranking == ranking
+  }
 
   for i, slip in slips {
     if slip.room >= rooms.size or slips[..i].any(other => slip.clashes(other)) { return none }
+    if not ranking.allows(slip.kind, rooms[slip.room].kind) { return none }
   }
 
-  Rack { rooms: copy rooms, slips: copy slips }
+  Rack { rooms: copy rooms, slips: copy slips, ranking: copy ranking }
 }
 
 pub fn Rack.slip_at(self, room: Int, night: Int) -> read Slip? {
@@ -131,11 +155,16 @@ pub fn Rack.traded(self, trade: Trade) -> Rack? {
     if trade.involves(slip) and not can_move { return none }
   }
 
-  Rack { rooms: copy @rooms, slips: @slips.map(slip => trade.applied_to(slip)) }
+  Rack {
+    rooms: copy @rooms,
+    slips: @slips.map(slip => trade.applied_to(slip)),
+    ranking: copy @ranking,
+  }
 }
 
 pub spec fn Rack.may_become(self, moved: Rack) -> Bool {
   moved.rooms == @rooms
+    and moved.ranking == @ranking
     and moved.slips.size == @slips.size
     and every at, slip in @slips { slip.may_become(moved.slips[at], @rooms) }
 }

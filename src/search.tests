@@ -29,6 +29,7 @@ fn check_against_model(room_count: Size, slips: [Slip]) -> Bool {
 test "agrees with trying every room" (wishes: List<Wish>) {
   slips = wishes.map(wish => Slip {
     guest: "",
+    kind: "",
     room: wish.room,
     start: wish.start,
     end: wish.start + wish.nights,
@@ -49,6 +50,7 @@ test "agrees with trying every room, in a tight hotel" {
       is_repair = at < 4
       slip = Slip {
         guest: "",
+        kind: "",
         room: at % 4,
         start,
         end: start + 1 + rng.below(if is_repair { 2 } else { 5 }),
@@ -70,7 +72,7 @@ test "agrees with trying every room, in a tight hotel" {
 
 // The guest at the desk has the last slip, and is due on night 0.
 fn with_arrival(slips: [Slip], nights: Length, ready: [Size]) -> (List<Slip>, Arrival) {
-  guest = Slip { guest: "", room: ready[0], start: 0, end: nights, status: :expected }
+  guest = Slip { guest: "", kind: "", room: ready[0], start: 0, end: nights, status: :expected }
   (slips + [guest], Arrival { slip: slips.size, ready: copy ready })
 }
 
@@ -82,7 +84,7 @@ test "finds a ready room whenever checking the guest in to one would leave a way
       start = rng.below(6)
       status: Status = if at < 3 { :repair } else { :expected }
       end = start + 1 + if at < 3 { 0 } else { rng.below(4) }
-      Slip { guest: "", room: at % 4, start, end, status }
+      Slip { guest: "", kind: "", room: at % 4, start, end, status }
     })
 
     (slips, arrival) = with_arrival(others, 1 + rng.below(3), [rng.below(4), rng.below(4)])
@@ -108,7 +110,7 @@ test "without repairs, there's never a dead end" (wishes: List<Wish>) {
   slips = wishes.map(wish => {
     start = if wish.status == :in_house { 0 } else { wish.start }
     status: Status = if wish.status == :in_house { :in_house } else { :expected }
-    Slip { guest: "", room: wish.room, start, end: start + wish.nights, status }
+    Slip { guest: "", kind: "", room: wish.room, start, end: start + wish.nights, status }
   })
 
   _ = find_rooms([0, 1, 2], slips, patience: 0)
@@ -127,7 +129,7 @@ test "doesn't give up on twenty rooms that each have a repair, as they sell out"
       start = rng.below(14)
       end = start + 1 + rng.below(if at < 20 { 2 } else { 7 })
       status: Status = if at < 20 { :repair } else { :expected }
-      wanted = slips + [Slip { guest: "", room: at % 20, start, end, status }]
+      wanted = slips + [Slip { guest: "", kind: "", room: at % 20, start, end, status }]
       found = find_rooms(rooms, wanted) else continue
       slips = List.filled_by(wanted.size, index => Slip { ..wanted[index], room: found[index] })
     }
@@ -146,6 +148,7 @@ test "a large hotel that's known to have a way is never called full" (seed: u32)
       is_repair = rng.chance(0.1)
       slips.push(Slip {
         guest: "",
+        kind: "",
         room: if is_repair { room } else { rng.below(12) },
         start,
         end,

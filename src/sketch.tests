@@ -17,7 +17,7 @@ pub fn rack_of(rows: [Str]) -> Rack {
 
       guest = if mark == '#' { "" } else { "{Char(mark)}" }
       if mark != '.' {
-        slips.push(Slip { guest, room, start, end: start + run.size, status })
+        slips.push(Slip { guest, kind: "twin", room, start, end: start + run.size, status })
       }
 
       start += run.size

@@ -35,7 +35,9 @@ pub fn describe(outcome: Outcome) -> Text {
 
 // Lists each operation with its answer, and then charts each week that the hotel has reached.
 pub fn run(script: Script, assigner: Assigner) -> Text {
-  var hotel = Hotel.open(script.rooms, script.opening, assigner), text = "", is_new_day = true
+  var hotel = Hotel.open(script.rooms, script.opening, assigner, script.ranking)
+  var text = ""
+  var is_new_day = true
   for step in script.steps {
     if is_new_day { text.add("{chart.day_label(hotel.today)}\n") }
     outcome = hotel.apply(step.operation)
