@@ -2,6 +2,7 @@
 // code that it checks.
 import ./assign { Request }
 import ./rack { Rack, Room, Slip }
+import ./search { Arrival }
 
 pub fn share_a_night(a: Slip, b: Slip) -> Bool {
   for night in a.start..a.end {
@@ -96,4 +97,71 @@ fn can_settle(rooms: [Room], slips: [Slip], first: Size, moves: Int) -> Bool {
   }
 
   false
+}
+
+// How many places `to` comes after `from` in the script's ranking, if they can be compared.
+pub fn places_above(rack: Rack, from: Text, to: Text) -> Int? {
+  if from == to { return 0 }
+  (try rack.ranking.kinds.find(to)) - (try rack.ranking.kinds.find(from))
+}
+
+// Steps up, and then moves.
+pub type Cost = (Int, Int)
+
+// Adds the cost of giving a room to the slip at position `at`. Returns none if it can't have it.
+fn plus_room(cost: Cost, rack: Rack, at: Size, slip: Slip, room: Size) -> Cost? {
+  above_booked = try places_above(rack, slip.kind, rack.rooms[room].kind)
+  if above_booked < 0 { return none }
+  was = rack.slips.get(at) else return (cost.0 + above_booked, cost.1)
+  above_held = try places_above(rack, rack.rooms[was.room].kind, rack.rooms[room].kind)
+  (cost.0 + max(above_held, 0), cost.1 + if room == was.room { 0 } else { 1 })
+}
+
+pub fn cost_of(before: Rack, after: [Slip]) -> Cost {
+  var cost: Cost = (0, 0)
+  for at, slip in after {
+    cost = plus_room(cost, before, at, slip, slip.room) else panic("that kind isn't allowed")
+  }
+
+  cost
+}
+
+// Tries every room that they're allowed for every expected guest, and returns the least cost.
+// `wanted` is the rack's slips with a request among them.
+pub fn least_cost(rack: Rack, wanted: [Slip], arrival: Arrival? = none) -> Cost? {
+  order = List
+    .filled_by(wanted.size, at => (Size(at), copy wanted[at]))
+    .sorted_by(((_, slip)) => (slip.status == :expected, slip.start))
+  var least: Cost? = none, taken = List<(Int, Int, Int)>()
+  try_rooms(rack, arrival, order, (0, 0), edit taken, edit least)
+  least
+}
+
+// `taken` has the room, start and end of each slip that's been placed.
+fn try_rooms(
+  rack: Rack,
+  arrival: Arrival?,
+  rest: [(Size, Slip)],
+  cost: Cost,
+  edit taken: List<(Int, Int, Int)>,
+  edit least: Cost?,
+) {
+  if least is some(best) and best <= cost { return }
+  some((at, slip)) = rest.first() else {
+    least = cost
+    return
+  }
+
+  for room in 0..rack.rooms.size {
+    if room != slip.room and slip.status != :expected { continue }
+    if arrival is some(guest) and guest.slip == at and not guest.ready.has(room) { continue }
+    if taken.any(((held, start, end)) => held == room and start < slip.end and slip.start < end) {
+      continue
+    }
+
+    more = plus_room(cost, rack, at, slip, room) else continue
+    taken.push((room, slip.start, slip.end))
+    try_rooms(rack, arrival, rest[1..], more, edit taken, edit least)
+    _ = taken.pop()
+  }
 }

@@ -96,6 +96,24 @@ pub fn Rack.rooms_of_kind(self, kind: Str) -> List<Size> {
   found
 }
 
+// The kind that a guest's steps up are counted from: the one that they hold at position `at`, or
+// for a booking that isn't in the rack yet, the one that they ask for.
+pub fn Rack.kind_held(self, at: Size, booked: Str) -> Str {
+  if @slips.get(at) is some(slip) { @rooms[slip.room].kind } else { booked }
+}
+
+// The steps up that the slip at position `at` would take to get `room`. Going down is none.
+pub fn Rack.steps_to(self, at: Size, booked: Str, room: Size) -> Int {
+  max(@ranking.rank(@rooms[room].kind) - @ranking.rank(@kind_held(at, booked)), 0)
+}
+
+// `wanted` is the slips with a request among them, and `way` has a room for each.
+pub fn Rack.steps_in(self, wanted: [Slip], way: [Size]) -> Int {
+  var steps = 0
+  for at, slip in wanted { steps += @steps_to(at, slip.kind, way[at]) }
+  steps
+}
+
 // Returns the rooms that are clean, with nobody checked in. A guest who's due out today doesn't
 // hold their room tonight, but is in it until they leave. `dirty` has an entry for each room.
 pub fn Rack.ready_rooms(self, dirty: [Bool]) -> List<Size> {

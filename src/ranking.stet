@@ -12,3 +12,15 @@ pub fn Ranking.is_upgrade(self, from: Str, to: Str) -> Bool {
 pub fn Ranking.allows(self, booked: Str, given: Str) -> Bool {
   given == booked or @is_upgrade(booked, given)
 }
+
+// How many kinds are ranked below this one.
+pub fn Ranking.rank(self, kind: Str) -> Size { @kinds.find_where(each => each == kind) else 0 }
+
+pub fn Ranking.lists(self, kind: Str) -> Bool { @kinds.any(each => each == kind) }
+
+// A run of kinds, by their ranks.
+pub data Span { low: Int, high: Int }
+
+pub fn Span.only(rank: Int) -> Span { Span { low: rank, high: rank } }
+pub fn Span.has(self, rank: Int) -> Bool { @low <= rank <= @high }
+pub fn Span.covers(self, other: Span) -> Bool { @low <= other.low and other.high <= @high }

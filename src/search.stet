@@ -7,17 +7,17 @@ import ./rack { Slip }
 
 // This is about a second's work. It's a count and not a time, so that a script always ends the
 // same.
-const max_dead_ends = 100_000
+pub const max_dead_ends = 100_000
 
-pub type GaveUp {}
+pub data GaveUp {}
 
 // A guest at the desk, by the position of their slip. They have to get one of the `ready` rooms.
 pub data Arrival { slip: Size, ready: List<Size> }
 
 // A run of nights on which a room is free. `start` rises as stays are placed in it.
-type Opening { room: Size, start: Int, end: Int }
+pub data Opening { room: Size, start: Int, end: Int }
 
-fn Opening.fits(self, stay: Slip) -> Bool { @start <= stay.start and stay.end <= @end }
+pub fn Opening.fits(self, stay: Slip) -> Bool { @start <= stay.start and stay.end <= @end }
 
 // Only the guest at the desk needs a room that's ready.
 pub fn may_take(arrival: Arrival?, slip: Int, room: Size) -> Bool {
@@ -76,7 +76,7 @@ pub fn find_rooms(
 }
 
 // Returns none if the pinned slips clash with each other.
-fn openings_between(room: Size, pinned: [Slip]) -> List<Opening>? {
+pub fn openings_between(room: Size, pinned: [Slip]) -> List<Opening>? {
   var openings = List<Opening>(), start = Int.min_value()
   for slip in pinned.sorted_by(slip => slip.start) {
     if slip.start < start { return none }
@@ -178,7 +178,7 @@ fn each_has_an_opening(openings: [Opening], stays: [Slip]) -> Bool {
 }
 
 // The search may move a guest out of the way of someone who then goes elsewhere.
-fn undo_needless_moves(before: [Slip], edit moved: List<Slip>) {
+pub fn undo_needless_moves(before: [Slip], edit moved: List<Slip>) {
   var is_settled = false
   while not is_settled {
     is_settled = true
