@@ -1,0 +1,283 @@
+// Finds rooms for bookings that clash, when guests may change their kind of room.
+//
+// This only chooses each guest's kind, and leaves the rooms within a kind to the search. Everyone
+// keeps the kind that they hold until one is too full. Then one of its guests goes down, or goes
+// up, or has to stay, and each of those is tried in turn. It only says no if there's no way. The
+// problem is NP-complete even without repairs, so it may have to give up.
+import ./market { Market }
+import ./rack { Rack, Slip }
+import ./ranking { Span }
+import ./search { Arrival, GaveUp }
+
+// A look is about the work of counting one slip against one limit, so this is a second or two. It's
+// a count and not a time, so that a script always ends the same.
+const max_looks = 300_000_000
+
+// Returns the room of each slip, within any `max_steps` up in all, or none if there's no such way.
+// `wanted` is the rack's slips with a request pencilled in. Its guest may be put back where they
+// started, so that has to be a room that takes as few steps as any that they could get.
+pub fn find_rooms(
+  rack: Rack,
+  wanted: [Slip],
+  arrival: Arrival?,
+  max_steps: Int?,
+  patience: Int = max_looks,
+) -> List<Size>? {
+  var puzzle = Puzzle.new(rack, wanted, arrival, patience)
+  puzzle.solve(max_steps)
+}
+
+// Returns a way with the fewest steps, or the best that it finds within its limit. It's for a
+// request that can't be met with none.
+pub fn with_fewest_steps(
+  rack: Rack,
+  wanted: [Slip],
+  arrival: Arrival?,
+  take known: List<Size>,
+) -> List<Size> {
+  var puzzle = Puzzle.new(rack, wanted, arrival, max_looks), best = known
+  while rack.steps_in(wanted, best) > 1 {
+    fewer = puzzle.solve(rack.steps_in(wanted, best) - 1) catch _ { none }
+    best = fewer else break
+  }
+
+  best
+}
+
+// At most `most` of these slips fit in these kinds.
+type Limit { slips: List<Size>, kinds: Span, most: Int }
+
+// Slips are named by their positions, and kinds by their ranks.
+type Puzzle {
+  slips: [Slip],
+  arrival: Arrival?,
+  rooms: List<List<Size>>,  // those of each kind
+  ranked: List<Size>,       // the slips whose kinds are ranked
+  held: List<Int>,          // the kind that each slip's steps are counted from
+  allowed: List<Span>,
+  limits: List<Limit>,
+  blame: List<Int>,  // each slip's nights, and as many again for each dead end that it's part of
+  market: Market,
+  looks_left: Int,
+}
+
+fn Puzzle.new(rack: Rack, slips: [Slip], arrival: Arrival?, looks_left: Int) -> Puzzle {
+  rooms = rack.ranking.kinds.map(kind => rack.rooms_of_kind(kind))
+  var ranked = List<Size>(), held = List<Int>(), allowed = List<Span>()
+  for at, slip in slips {
+    if rack.ranking.lists(slip.kind) { ranked.push(at) }
+    held.push(rack.ranking.rank(rack.kind_held(at, slip.kind)))
+    from_booked = Span { low: rack.ranking.rank(slip.kind), high: rooms.size - 1 }
+    allowed.push(if slip.status == :expected { from_booked } else { Span.only(held[at]) })
+  }
+
+  limits = nightly_limits(slips, ranked, rooms)
+  blame = slips.map(slip => Int(slip.end - slip.start))
+  Puzzle {
+    slips,
+    arrival,
+    rooms,
+    ranked,
+    held,
+    allowed,
+    limits,
+    blame,
+    market: Market.new(rack, slips, arrival),
+    looks_left,
+  }
+}
+
+// No run of kinds holds more slips on one night than it has rooms.
+fn nightly_limits(slips: [Slip], ranked: [Size], rooms: [List<Size>]) -> List<Limit> {
+  var limits = List<Limit>()
+  for night in Set.of(ranked.map(at => slips[at].start)) {
+    present = ranked.filter(at => slips[at].covers(night))
+    for low in 0..rooms.size {
+      for high in low..rooms.size {
+        most = rooms[low..high + 1].sum(of_kind => of_kind.size)
+        if most >= present.size { break }
+        limits.push(Limit { slips: copy present, kinds: Span { low, high }, most })
+      }
+    }
+  }
+
+  limits
+}
+
+// Making room where a kind is too full is the quicker way to find an answer. Settling the guests
+// who are most to blame for dead ends is the quicker way to see that there isn't one.
+type Tactic = make_room | settle_blame
+
+type OutOfPatience {}
+
+// An early choice that has nothing to do with the trouble doubles the work that follows. So this
+// keeps starting again with what it has learned, and with more patience.
+fn Puzzle.solve(edit self, max_steps: Int?) -> List<Size>? {
+  var patience = 30
+  loop {
+    for tactic in Tactic.all {
+      return @attempt(max_steps, tactic, patience) catch OutOfPatience(_) { continue }
+    }
+
+    if @is_oversold(copy @allowed, max_steps, 10 * patience) { return none }
+    patience += patience / 2
+  }
+}
+
+// Each choice is a span for every slip, which has the kinds that it may still get.
+fn Puzzle.attempt(edit self, max_steps: Int?, tactic: Tactic, patience: Int) -> List<Size>? {
+  var untried: List<List<Span>> = [copy @allowed], dead_ends = 0
+  loop {
+    var spans = try untried.pop()
+    if not @narrow(edit spans, max_steps)
+        or (tactic == :settle_blame and @is_oversold(spans, max_steps, 8)) {
+      dead_ends += 1
+      if dead_ends > patience { fail OutOfPatience {} }
+      continue
+    }
+
+    kinds = List.filled_by(spans.size, at => @held[at].clamp(spans[at].low, spans[at].high))
+    some((full, could_leave)) = @fullest(spans, kinds) else {
+      if @give_rooms(kinds) is some(way) { return way }
+      untried.push(spans)  // There's now a limit that says what's wrong with them.
+      continue
+    }
+
+    candidates = match tactic {
+      :make_room => could_leave
+      :settle_blame => @ranked.filter(at => spans[at].low < spans[at].high)
+    }
+
+    guest = candidates.max_by(at => @blame[at]) else panic("narrow found that someone could leave")
+    around = if tactic == :make_room { full } else { Span.only(kinds[guest]) }
+    span = spans[guest]
+    down = Span { ..span, high: around.low - 1 }
+    up = Span { ..span, low: around.high + 1 }
+    stay = Span { low: max(span.low, around.low), high: min(span.high, around.high) }
+    for part in if tactic == :make_room { [stay, up, down] } else { [up, down, stay] } {
+      spans[guest] = part
+      if part.low <= part.high { untried.push(copy spans) }
+    }
+  }
+}
+
+// Of the limits that `kinds` break, finds the one that leaves the least choice. Returns its kinds,
+// and the guests who could leave them.
+fn Puzzle.fullest(self, spans: [Span], kinds: [Int]) -> (Span, List<Size>)? {
+  var broken = List<(Int, Span, List<Size>)>()
+  for limit in @limits {
+    excess = limit.slips.count(at => limit.kinds.has(kinds[at])) - limit.most
+    if excess <= 0 { continue }
+    could_leave =
+      limit.slips.filter(at => limit.kinds.has(kinds[at]) and not limit.kinds.covers(spans[at]))
+    broken.push((could_leave.size - excess, limit.kinds, could_leave))
+  }
+
+  (_, full, could_leave) = try broken.min_by(entry => entry.0)
+  (full, could_leave)
+}
+
+fn spend(edit looks_left: Int, looks: Int) {
+  looks_left -= looks
+  if looks_left < 0 { fail GaveUp {} }
+}
+
+// Trims the kinds that would take too many steps, or that others are certain to fill. Returns false
+// if that shows there's no way.
+fn Puzzle.narrow(edit self, edit spans: List<Span>, max_steps: Int?) -> Bool {
+  loop {
+    before = copy spans
+    if max_steps is some(steps) {
+      spare = steps - @ranked.sum(at => max(spans[at].low - @held[at], 0))
+      if spare < 0 { return false }
+      for at in @ranked {
+        spans[at].high = min(spans[at].high, max(spans[at].low, @held[at]) + spare)
+      }
+    }
+
+    for limit in @limits {
+      spend(edit @looks_left, limit.slips.size)
+      certain = limit.slips.count(at => limit.kinds.covers(spans[at]))
+      if certain < limit.most { continue }
+      if certain > limit.most {
+        for at in limit.slips { @blame[at] += @slips[at].end - @slips[at].start }
+        return false
+      }
+
+      for at in limit.slips {
+        edit span = spans[at]
+        if limit.kinds.covers(span) { continue }
+        if limit.kinds.has(span.low) { span.low = limit.kinds.high + 1 }
+        if limit.kinds.has(span.high) { span.high = limit.kinds.low - 1 }
+      }
+    }
+
+    if spans == before { return true }
+  }
+}
+
+fn Puzzle.is_oversold(edit self, spans: [Span], max_steps: Int?, rounds: Int) -> Bool {
+  looks = @market.size()
+  for _ in 0..rounds {
+    spend(edit @looks_left, looks)
+    if @market.is_oversold(spans, max_steps) { return true }
+  }
+
+  false
+}
+
+// Gives each slip a room of its kind. Repairs or unready rooms may prevent that though no night is
+// too full, and then this adds a limit that rules those kinds out.
+fn Puzzle.give_rooms(edit self, kinds: [Int]) -> List<Size>? {
+  var moved = copy @slips
+  for kind in 0..@rooms.size {
+    group = @ranked.filter(at => kinds[at] == kind)
+    found = @rooms_for(group, kind, search.max_dead_ends) else {
+      @learn_from(group, kind)
+      return none
+    }
+
+    for index, at in group { moved[at].room = found[index] }
+  }
+
+  search.undo_needless_moves(@slips, edit moved)
+  moved.map(slip => slip.room)
+}
+
+// The group doesn't fit in this kind. The fewer of them that a limit names, the more it rules out,
+// so this leaves out those without whom the rest still don't fit, many at a time at first.
+fn Puzzle.learn_from(edit self, group: [Size], kind: Int) {
+  var crowd = group.sorted_by(at => @slips[at].start), batch_size = group.size
+  while batch_size > 1 {
+    batch_size /= 2
+    guests = crowd.filter(at => @slips[at].status == :expected)
+    for batch in guests.chunks(batch_size) {
+      others = crowd.filter(at => not batch.has(at))
+      found = @rooms_for(others, kind, patience: 100) catch _ { continue }
+      if found is none { crowd = others }
+    }
+  }
+
+  @limits.push(Limit { most: crowd.size - 1, slips: crowd, kinds: Span.only(kind) })
+}
+
+// Returns a room of this kind for each of the group, or none if there's no way.
+fn Puzzle.rooms_for(edit self, group: [Size], kind: Int, patience: Int) -> List<Size>? {
+  rooms = @rooms[kind]
+  spend(edit @looks_left, 100 * group.size * rooms.size)
+  var slips = List<Slip>(), arrival: Arrival? = none
+  for at in group {
+    if @arrival is some(guest) and guest.slip == at {
+      arrival = Arrival { ..guest, slip: slips.size }
+    }
+
+    var slip = copy @slips[at]
+    if not rooms.has(slip.room) {
+      slip.room = try rooms.first_where(room => search.may_take(@arrival, at, room))
+    }
+
+    slips.push(slip)
+  }
+
+  search.find_rooms(rooms, slips, arrival, patience)
+}
