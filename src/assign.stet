@@ -2,6 +2,7 @@
 import ./rack { Night, Rack, Slip }
 import ./search { Arrival }
 import ./shortcut
+import ./upgrade
 
 // `slip` and `room` are positions in the rack. `ready_room` only assigns the room, and leaves
 // checking in to the desk.
@@ -18,12 +19,14 @@ pub fn place(edit rack: Rack, request: Request) -> Verdict {
   // If a reshuffle can't place everyone, all assignments stay exactly as they were.
   claim if result != :placed { rack == old rack }
 
-  // Nobody loses their booking, their kind of room or their dates.
+  // Nobody loses their booking or their dates. The ranking and the kind that they booked stay the
+  // same too, and every Rack holds them to that kind or a better one.
+  claim rack.ranking == (old rack).ranking
   claim rack.rooms == (old rack).rooms and rack.slips.size >= (old rack).slips.size
   claim every at, was in (old rack).slips {
     rack.slips[at].guest == was.guest
       and rack.slips[at].status == was.status
-      and rack.rooms[rack.slips[at].room].kind == rack.rooms[was.room].kind
+      and rack.slips[at].kind == was.kind
       and rack.slips[at].start == was.start
       and (rack.slips[at].end == was.end or request is :extend(slip, _) and slip == at)
   }
@@ -38,14 +41,17 @@ pub fn place(edit rack: Rack, request: Request) -> Verdict {
   // The next two claims would say less than they seem to if `is_way` left out some reshuffles.
   claim if result == :placed { is_way(old rack, request, rack) }
 
-  // What fits as things stand is always granted, and moves nobody.
+  // What fits with no move or upgrade is always granted that way.
   claim every other: Rack {
-    if is_way(old rack, request, other) and moves_nobody(old rack, other) {
-      result == :placed and moves_nobody(old rack, rack)
+    if is_way(old rack, request, other)
+        and moves_nobody(old rack, other)
+        and nobody_goes_up(old rack, other) {
+      result == :placed and moves_nobody(old rack, rack) and nobody_goes_up(old rack, rack)
     }
   }
 
-  // If a ready room is free for their whole stay, the guest at the desk disturbs nobody else.
+  // If a ready room is free for their whole stay, and isn't a step up, the guest at the desk
+  // disturbs nobody else.
   claim every room in 0..rack.rooms.size {
     if request is :ready_room(guest) and can_walk_in(old rack, guest, room) {
       result == :placed
@@ -53,16 +59,31 @@ pub fn place(edit rack: Rack, request: Request) -> Verdict {
     }
   }
 
-  // Nobody is told that there's no room when a reshuffle would make some, unless the search missed
-  // a solution to the very problem that it was given.
+  // Nobody is told that there's no room when a reshuffle would make some, unless a search missed a
+  // solution to the very problem that it was given.
   claim every other: Rack {
     if result == :no_room and is_way(old rack, request, other) {
-      last search.find_rooms(rooms, slips, arrival, _) returned none
-        and search.is_solution(rooms, slips, arrival, other.slips)
+      (last search.find_rooms(rooms, slips, arrival, _) returned none
+          and search.is_solution(rooms, slips, arrival, other.slips))
+        or (last upgrade.find_rooms(before, wanted, guest, max_steps, _) returned none
+          and max_steps is none
+          and upgrade.is_solution(before, wanted, guest, other))
     }
   }
 
-  claim (result == :gave_up) == (search.find_rooms failed _ and shortcut.shortest_way returned none)
+  // Nobody goes up a kind when there's a way for nobody to, with the same exception. So a search
+  // for that way that gives up doesn't lead to an upgrade.
+  claim every other: Rack {
+    if is_way(old rack, request, other)
+        and nobody_goes_up(old rack, other)
+        and not nobody_goes_up(old rack, rack) {
+      any upgrade.find_rooms(before, wanted, guest, max_steps, _) returned none {
+        before == old rack and max_steps == 0 and upgrade.is_solution(before, wanted, guest, other)
+      }
+    }
+  }
+
+  claim (result == :gave_up) == (any_way failed _ and shortcut.shortest_way returned none)
 
   (wanted, asker) = pencil_in(rack, request) else return :no_room
   if Rack.of(rack.rooms, wanted, rack.ranking) is some(unmoved) {
@@ -70,24 +91,58 @@ pub fn place(edit rack: Rack, request: Request) -> Verdict {
     return :placed
   }
 
-  // The search goes first, as it's quick to rule out a full hotel. If it gives up, no way is known,
-  // but there may still be a short one.
-  rooms = rack.rooms_of_kind(rack.rooms[wanted[asker].room].kind)
   arrival: Arrival? = if request is :ready_room(guest) { guest } else { none }
-  known: List<Size>? = some(
-    search.find_rooms(rooms, wanted, arrival) else return :no_room
+  verdict = reshuffle(edit rack, wanted, asker, arrival, may_go_up: false)
+  if verdict != :no_room or not rack.ranking.lists(wanted[asker].kind) { return verdict }
+  reshuffle(edit rack, wanted, asker, arrival, may_go_up: true)
+}
+
+// The search goes first, as it's quick to rule out a full hotel. If it gives up, no way is known,
+// but there may still be a short one.
+fn reshuffle(
+  edit rack: Rack,
+  wanted: [Slip],
+  asker: Size,
+  arrival: Arrival?,
+  may_go_up: Bool,
+) -> Verdict {
+  var known: List<Size>? = some(
+    any_way(rack, wanted, asker, arrival, may_go_up) else return :no_room
   ) catch _ {
     none
   }
 
-  way = shortcut.shortest_way(rack, wanted, asker, known, arrival) else return :gave_up
-  rack = with_rooms(rack, wanted, arrival, way)
+  var max_steps = if may_go_up { Int.max_value() } else { 0 }
+  if may_go_up and known is some(first) {
+    best = upgrade.with_fewest_steps(rack, wanted, arrival, first)
+    max_steps = rack.steps_in(wanted, best)
+    known = best
+  }
+
+  way = shortcut.shortest_way(rack, wanted, asker, known, arrival, max_steps) else return :gave_up
+  rack = with_rooms(rack, wanted, arrival, may_go_up, way)
   :placed
+}
+
+fn any_way(
+  rack: Rack,
+  wanted: [Slip],
+  asker: Size,
+  arrival: Arrival?,
+  may_go_up: Bool,
+) -> List<Size>? {
+  kind = wanted[asker].kind
+  if not rack.ranking.lists(kind) {
+    return search.find_rooms(rack.rooms_of_kind(kind), wanted, arrival)
+  }
+
+  upgrade.find_rooms(rack, wanted, arrival, if may_go_up { none } else { 0 })
 }
 
 // `other` grants the request, and differs from `rack` in nothing else but expected guests' rooms.
 spec fn is_way(rack: Rack, request: Request, other: Rack) -> Bool {
   other.rooms == rack.rooms
+    and other.ranking == rack.ranking
     and is_granted(request, rack.slips.size, other)
     and every at, was in rack.slips {
       end = if request is :extend(slip, new_end) and slip == at { new_end } else { was.end }
@@ -96,7 +151,7 @@ spec fn is_way(rack: Rack, request: Request, other: Rack) -> Bool {
         and now.status == was.status
         and now.start == was.start
         and now.end == end
-        and rack.rooms[now.room].kind == rack.rooms[was.room].kind
+        and now.kind == was.kind
         and (now.room == was.room or was.status == :expected)
     }
 }
@@ -105,12 +160,22 @@ spec fn can_walk_in(rack: Rack, guest: Arrival, room: Size) -> Bool {
   rack.slips.get(guest.slip) is some(stay)
     and stay.status == :expected
     and guest.ready.has(room)
-    and rack.rooms.get(room)?.kind == rack.rooms[stay.room].kind
+    and room < rack.rooms.size
+    and rack.ranking.allows(stay.kind, rack.rooms[room].kind)
+    and not rack.ranking.is_upgrade(rack.rooms[stay.room].kind, rack.rooms[room].kind)
     and is_free(rack, room, stay.start, stay.end)
 }
 
 spec fn moves_nobody(before: Rack, after: Rack) -> Bool {
   every at, was in before.slips { after.slips.get(at)?.room == was.room }
+}
+
+// Nobody has a better kind than they held or, for a new booking, than they asked for.
+spec fn nobody_goes_up(before: Rack, after: Rack) -> Bool {
+  every at, now in after.slips {
+    held = if at < before.slips.size { before.rooms[before.slips[at].room].kind } else { now.kind }
+    not before.ranking.is_upgrade(held, after.rooms[now.room].kind)
+  }
 }
 
 // The rack has what was asked for, and no other new slip.
@@ -122,13 +187,14 @@ spec fn is_granted(request: Request, count_before: Int, rack: Rack) -> Bool {
       and new.start == start
       and new.end == end
       and new.status == :expected
-      and rack.rooms[new.room].kind == kind
+      and new.kind == kind
     :extend(slip, end) =>
       rack.slips.size == count_before and slip < count_before and rack.slips[slip].end == end
     :repair(room, start, end) => rack.slips.size == count_before + 1
       and rack.slips.last() is some(new)
       and new.guest == ""
       and new.room == room
+      and new.kind == rack.rooms[room].kind
       and new.start == start
       and new.end == end
       and new.status == :repair
@@ -143,7 +209,7 @@ fn pencil_in(rack: Rack, request: Request) -> (List<Slip>, Size)? {
   var slips = copy rack.slips
   match request {
     :book(guest, kind, start, end) => {
-      room = try least_booked(rack, rack.rooms_of_kind(kind), start, end)
+      room = try least_booked(rack, rack.rooms_allowed(kind), kind, start, end)
       slips.push(Slip { guest, kind, room, start, end, status: :expected })
       (slips, rack.slips.size)
     }
@@ -162,22 +228,25 @@ fn pencil_in(rack: Rack, request: Request) -> (List<Slip>, Size)? {
   }
 }
 
-// Returns the guest's own room if that's ready, or else the least booked of their kind that is.
+// Returns the guest's own room if that's ready, or else the least booked that is and that
+// they're allowed.
 fn best_ready_room(rack: Rack, guest: Arrival) -> Size? {
   stay = rack.slips[guest.slip]
   if guest.ready.has(stay.room) { return stay.room }
   if stay.status != :expected { return none }
 
-  rooms = rack.rooms_of_kind(rack.rooms[stay.room].kind).filter(room => guest.ready.has(room))
-  least_booked(rack, rooms, stay.start, stay.end)
+  rooms = rack.rooms_allowed(stay.kind).filter(room => guest.ready.has(room))
+  least_booked(rack, rooms, rack.rooms[stay.room].kind, stay.start, stay.end)
 }
 
-// Returns the first of the rooms that has the fewest guests to move, and nothing that can't move.
-// So if a room is free, this picks the one that the old desk would.
-fn least_booked(rack: Rack, rooms: [Size], start: Night, end: Night) -> Size? {
+// Of the rooms that have nothing that can't move, returns the first that's the fewest steps above
+// the kind `held`, and then has the fewest guests to move. So if a room of a booking's own kind is
+// free, this picks the one that the old desk would.
+fn least_booked(rack: Rack, rooms: [Size], held: Str, start: Night, end: Night) -> Size? {
   claim if result is some(room) { rooms.has(room) }
   claim every free in rooms {
-    if is_free(rack, free, start, end) {
+    if is_free(rack, free, start, end)
+        and not rack.ranking.is_upgrade(held, rack.rooms[free].kind) {
       result is some(chosen) and is_free(rack, chosen, start, end)
     }
   }
@@ -189,22 +258,44 @@ fn least_booked(rack: Rack, rooms: [Size], start: Night, end: Night) -> Size? {
 
   rooms
     .filter(room => in_the_way.all(slip => slip.room != room or slip.status == :expected))
-    .min_by(room => in_the_way.count(slip => slip.room == room))
+    .min_by(
+      room => (
+        rack.ranking.steps_up(held, rack.rooms[room].kind),
+        in_the_way.count(slip => slip.room == room),
+      )
+    )
 }
 
 spec fn is_free(rack: Rack, room: Int, start: Int, end: Int) -> Bool {
   every slip in rack.slips { slip.room != room or slip.end <= start or end <= slip.start }
 }
 
-// Neither the search nor the shortcut is proved, so this checks their answer.
-fn with_rooms(rack: Rack, wanted: [Slip], arrival: Arrival?, found: [Size]) -> Rack {
-  claim result.rooms == rack.rooms and result.slips.size == wanted.size
-  claim every at, was in wanted { was.may_become(result.slips[at], rack.rooms) }
+// The searches and the shortcut aren't proved, so this checks their answer.
+fn with_rooms(
+  rack: Rack,
+  wanted: [Slip],
+  arrival: Arrival?,
+  may_go_up: Bool,
+  found: [Size],
+) -> Rack {
+  claim result.rooms == rack.rooms
+    and result.ranking == rack.ranking
+    and result.slips.size == wanted.size
+  claim every at, was in wanted {
+    result.slips[at] == Slip { ..was, room: result.slips[at].room }
+      and (result.slips[at].room == was.room or was.status == :expected)
+  }
+
+  claim may_go_up or nobody_goes_up(rack, result)
   claim every at, slip in result.slips { search.may_take(arrival, at, slip.room) }
 
   slips = List.filled_by(wanted.size, at => Slip { ..wanted[at], room: found[at] })
   for at, was in wanted {
-    if not was.may_become(slips[at], rack.rooms) {
+    if not may_go_up and rack.steps_to(at, was.kind, slips[at].room) > 0 {
+      panic("the search upgraded a guest for nothing")
+    }
+
+    if slips[at].room != was.room and was.status != :expected {
       panic("the search made a move that isn't allowed")
     }
 
@@ -213,5 +304,6 @@ fn with_rooms(rack: Rack, wanted: [Slip], arrival: Arrival?, found: [Size]) -> R
     }
   }
 
-  Rack.of(rack.rooms, slips, rack.ranking) else panic("the search left a clash")
+  Rack.of(rack.rooms, slips, rack.ranking)
+    else panic("the search left a clash, or a guest in the wrong kind")
 }

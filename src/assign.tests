@@ -1,7 +1,7 @@
 import random
 import ./model
 import ./rack { Room }
-import ./sketch { drawn, rack_of }
+import ./sketch { drawn, rack_of, three_kinds }
 
 fn after(rows: [Str], request: Request) -> Text {
   var rack = rack_of(rows)
@@ -288,4 +288,70 @@ test "guests at the desk are seen to stay put, to move, to move others and to be
   for seed in 0..2000 { endings.append(check_arrivals(u32(seed))) }
   expect endings.count(seen => seen is none) >= 20
   for moves in 0..=3 { expect endings.count(seen => seen == moves) >= 20 }
+}
+
+// Fills a hotel that has upgrades, with some cancellations, and with guests who check in on
+// night 0. Checks each request against the model, and returns how they ended, as in "book up".
+fn check_upgrades(seed: u32) -> List<Text> {
+  rooms =
+    ["suite", "twin", "single", "studio", "twin", "single"].map(kind => Room { number: "", kind })
+  all_rooms = List.filled_by(rooms.size, at => Size(at))
+  var rng = random.new(seed), slips = List<Slip>(), endings = List<Text>()
+  for _ in 0..30 {
+    if slips.size > 0 and rng.chance(0.15) { _ = slips.remove(rng.below(slips.size)) }
+    start = max(rng.below(7) - 1, 0)
+    at = rng.below(slips.size + 1)
+    due = slips.find_where(slip => slip.status == :expected and slip.start == 0)
+    ready = all_rooms.filter(_ => rng.chance(0.5))
+    (verb, request) = match rng.below(10) {
+      0 | 1 if slips.get(at) is some(slip) and slip.status != :repair =>
+        ("extend", Request.extend(at, slip.end + 1))
+      2 | 3 if due is some(slip) => ("checkin", Request.ready_room(Arrival { slip, ready }))
+      4 => ("repair", Request.repair(rng.below(6), start, start + 1))
+      else => ("book", Request.book("", rooms[rng.below(6)].kind, start, start + 1 + rng.below(4)))
+    }
+
+    before = Rack.of(rooms, slips, three_kinds) else panic("those slips came from a rack")
+    var rack = copy before
+    verdict = place(edit rack, request)
+    some((steps, moves)) = model.least_cost_of(before, request) else {
+      expect verdict == :no_room and rack.slips == slips
+      endings.push("{verb} refused")
+      continue
+    }
+
+    expect verdict == :placed and model.cost_of(before, rack.slips) == (steps, moves)
+    if verb == "book" and moves == 0 {
+      stay = rack.slips[slips.size]
+      expect stay.room == model.lowest_free_room(before, slips, stay, all_rooms)
+    }
+
+    if request is :ready_room(guest) and moves == 1 {
+      stay = rack.slips[guest.slip]
+      expect stay.room == model.lowest_free_room(before, slips, stay, ready)
+    }
+
+    if steps > 0 { endings.push("{verb} up") }
+    if steps > 1 and moves > 1 { endings.push("{verb} chain") }
+    if model.cost_of(rack, slips).0 > 0 { endings.push("{verb} down") }
+    slips = copy rack.slips
+    if request is :ready_room(guest) { slips[guest.slip].status = :in_house }
+  }
+
+  endings
+}
+
+test "with upgrades, any way is found, by the fewest steps and then the fewest moves" (seed: u32) {
+  _ = check_upgrades(seed)
+}
+
+test "each kind of request is seen to send guests up and down, and to be refused" {
+  set_time_limit(120s)
+  var endings = List<Text>()
+  for seed in 0..2000 { endings.append(check_upgrades(u32(seed))) }
+  for verb in ["book", "extend", "repair", "checkin"] {
+    for ending in ["up", "chain", "down", "refused"] {
+      expect endings.count(seen => seen == "{verb} {ending}") >= 10
+    }
+  }
 }

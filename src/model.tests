@@ -165,3 +165,22 @@ fn try_rooms(
     _ = taken.pop()
   }
 }
+
+// Returns the least that a request could cost with upgrades, or none if there's no way.
+pub fn least_cost_of(rack: Rack, request: Request) -> Cost? {
+  if request is :ready_room(guest) { return least_cost(rack, rack.slips, guest) }
+  least_cost(rack, try ways_to_write(rack, request).first())
+}
+
+// Of `rooms`, returns the first that's free for a stay in the lowest kind that its guest is
+// allowed.
+pub fn lowest_free_room(rack: Rack, others: [Slip], stay: Slip, rooms: [Size]) -> Size? {
+  for above in 0..=rack.ranking.kinds.size {
+    for room in rooms {
+      if places_above(rack, stay.kind, rack.rooms[room].kind) != above { continue }
+      if not others.any(other => other.room == room and share_a_night(other, stay)) { return room }
+    }
+  }
+
+  none
+}

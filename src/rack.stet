@@ -96,15 +96,33 @@ pub fn Rack.rooms_of_kind(self, kind: Str) -> List<Size> {
   found
 }
 
+// The rooms that a guest who booked this kind may have, lowest kind first.
+pub fn Rack.rooms_allowed(self, booked: Str) -> List<Size> {
+  claim every room in result {
+    room < @rooms.size and @ranking.allows(booked, @rooms[room].kind)
+  }
+
+  claim every at, room in @rooms {
+    if @ranking.allows(booked, room.kind) { result.has(at) }
+  }
+
+  var found = List<Size>()
+  for at, room in @rooms {
+    if @ranking.allows(booked, room.kind) { found.push(at) }
+  }
+
+  found.sorted_by(at => @ranking.rank(@rooms[at].kind))
+}
+
 // The kind that a guest's steps up are counted from: the one that they hold at position `at`, or
 // for a booking that isn't in the rack yet, the one that they ask for.
 pub fn Rack.kind_held(self, at: Size, booked: Str) -> Str {
   if @slips.get(at) is some(slip) { @rooms[slip.room].kind } else { booked }
 }
 
-// The steps up that the slip at position `at` would take to get `room`. Going down is none.
+// The steps up that the slip at position `at` would take to get `room`.
 pub fn Rack.steps_to(self, at: Size, booked: Str, room: Size) -> Int {
-  max(@ranking.rank(@rooms[room].kind) - @ranking.rank(@kind_held(at, booked)), 0)
+  @ranking.steps_up(@kind_held(at, booked), @rooms[room].kind)
 }
 
 // `wanted` is the slips with a request among them, and `way` has a room for each.
@@ -133,8 +151,8 @@ pub fn Rack.ready_rooms(self, dirty: [Bool]) -> List<Size> {
   ready
 }
 
-// All that a reshuffle may do to a slip: give an expected guest another room of the same kind.
-pub fn Slip.may_become(self, moved: Slip, rooms: [Room]) -> Bool {
+// All that closing gaps may do to a slip: give an expected guest another room of the same kind.
+spec fn Slip.may_become(self, moved: Slip, rooms: [Room]) -> Bool {
   moved == Slip { ..self, room: moved.room }
     and (moved.room == @room or @status == :expected)
     and @room < rooms.size

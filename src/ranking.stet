@@ -16,6 +16,13 @@ pub fn Ranking.allows(self, booked: Str, given: Str) -> Bool {
 // How many kinds are ranked below this one.
 pub fn Ranking.rank(self, kind: Str) -> Size { @kinds.find_where(each => each == kind) else 0 }
 
+// Going down is no steps.
+pub fn Ranking.steps_up(self, from: Str, to: Str) -> Int {
+  claim result >= 0 and (result > 0) == @is_upgrade(from, to)
+
+  if @is_upgrade(from, to) { @rank(to) - @rank(from) } else { 0 }
+}
+
 pub fn Ranking.lists(self, kind: Str) -> Bool { @kinds.any(each => each == kind) }
 
 // A run of kinds, by their ranks.

@@ -7,25 +7,32 @@ import ./rack { Rack, Slip }
 import ./search { Arrival }
 
 // A try is one room for one guest. This is enough for every way of up to three moves among thirty
-// rooms of a kind, or of two among ninety.
+// rooms that the guests are allowed, or of two among ninety.
 const max_tries = 1_000_000
 
 // `wanted` is the rack's slips with a request pencilled in at position `asker`, and a way is a room
-// for each of them. Returns a way with the fewest moves, or `known` if it finds none that's
-// shorter.
+// for each of them. Returns a way with the fewest moves, of those with at most `max_steps` up, or
+// `known` if it finds none that's shorter.
 pub fn shortest_way(
   rack: Rack,
   wanted: [Slip],
   asker: Size,
   known: List<Size>?,
   arrival: Arrival? = none,
+  max_steps: Int = 0,
 ) -> List<Size>? {
   claim if result is none { known is none }
 
   moves_to_beat = if known is some(way) { moves_in(rack, way) } else { wanted.size + 1 }
   var board = Board.new(rack, wanted, asker, arrival)
+
+  // An upgrade may move nobody else. Then it has to be to the first free room of the lowest kind,
+  // even if `known` is as short.
+  own_moves = if asker < rack.slips.size { 1 } else { 0 }
+  if max_steps > 0 and board.can_settle([asker], own_moves, max_steps) { return board.way }
+
   for moves in 1..moves_to_beat {
-    if board.can_settle([asker], moves) { return board.way }
+    if board.can_settle([asker], moves, max_steps) { return board.way }
   }
 
   known
@@ -46,7 +53,9 @@ type Board {
   rack: read Rack,
   slips: [Slip],
   arrival: Arrival?,
-  rooms: List<Size>,  // those of the asker's kind
+  rooms: List<Size>,  // those of the asker's kind, and any that's ranked with it, lowest first
+  room_ranks: List<Size>,
+  booked_ranks: List<Size>,
   way: List<Size>,
   held: List<List<Size>>,  // the slips in each room
   is_settled: List<Bool>,
@@ -60,11 +69,14 @@ fn Board.new(rack: Rack, slips: [Slip], asker: Size, arrival: Arrival?) -> Board
     if at != asker { held[slip.room].push(at) }
   }
 
+  kind = slips[asker].kind
   Board {
     rack,
     slips,
     arrival,
-    rooms: rack.rooms_of_kind(rack.rooms[slips[asker].room].kind),
+    rooms: rack.rooms_allowed(if rack.ranking.lists(kind) { rack.ranking.kinds[0] } else { kind }),
+    room_ranks: rack.rooms.map(room => rack.ranking.rank(room.kind)),
+    booked_ranks: slips.map(slip => rack.ranking.rank(slip.kind)),
     way: slips.map(slip => slip.room),
     held,
     is_settled: slips.map(slip => slip.status != :expected),
@@ -72,11 +84,20 @@ fn Board.new(rack: Rack, slips: [Slip], asker: Size, arrival: Arrival?) -> Board
 }
 
 // Finds a room for each slip that's waiting, and for those that they push out, in at most `moves`
-// moves. If it can't, it leaves the rooms as they were.
-fn Board.can_settle(edit self, waiting: [Size], moves: Int) -> Bool {
+// moves and `steps` steps up. If it can't, it leaves the rooms as they were.
+fn Board.can_settle(edit self, waiting: [Size], moves: Int, steps: Int) -> Bool {
   at = waiting.first() else return true
   slip = @slips[at]
+  rank_held = if @rack.slips.get(at) is some(was) {
+    @room_ranks[was.room]
+  } else {
+    @booked_ranks[at]
+  }
+
   for room in copy @rooms {
+    steps_left = steps - max(@room_ranks[room] - rank_held, 0)
+    if steps_left < 0 { break }
+    if @room_ranks[room] < @booked_ranks[at] { continue }
     if room != slip.room and slip.status != :expected { continue }
     if not search.may_take(@arrival, at, room) { continue }
     if @tries_left == 0 { return false }
@@ -92,7 +113,7 @@ fn Board.can_settle(edit self, waiting: [Size], moves: Int) -> Bool {
     staying = @held[room].filter(other => not in_the_way.has(other))
     held_before = replace(edit @held[room], staying + [at])
     was_settled = replace(edit @is_settled[at], true)
-    if @can_settle(waiting[1..] + in_the_way, moves_left) {
+    if @can_settle(waiting[1..] + in_the_way, moves_left, steps_left) {
       @way[at] = room
       return true
     }

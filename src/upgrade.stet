@@ -13,6 +13,19 @@ import ./search { Arrival, GaveUp }
 // a count and not a time, so that a script always ends the same.
 const max_looks = 300_000_000
 
+// What the search looks for, steps aside: a rack with the same slips, where only expected guests
+// have moved.
+pub spec fn is_solution(rack: Rack, wanted: [Slip], arrival: Arrival?, moved: Rack) -> Bool {
+  moved.rooms == rack.rooms
+    and moved.ranking == rack.ranking
+    and moved.slips.size == wanted.size
+    and every at, slip in wanted {
+      moved.slips[at] == Slip { ..slip, room: moved.slips[at].room }
+        and (moved.slips[at].room == slip.room or slip.status == :expected)
+        and search.may_take(arrival, at, moved.slips[at].room)
+    }
+}
+
 // Returns the room of each slip, within any `max_steps` up in all, or none if there's no such way.
 // `wanted` is the rack's slips with a request pencilled in. Its guest may be put back where they
 // started, so that has to be a room that takes as few steps as any that they could get.
