@@ -2,8 +2,7 @@
 import time
 import unicode
 import ./rack { Night, Rack, Slip, Status }
-
-pub const legend = "Key: -expected-  =checked in=  ~left~  #repair#  . empty  < > goes on"
+import ./ranking { Ranking }
 
 const cell_width = 9
 const last_night = 2_932_896  // This is 9999-12-31.
@@ -14,6 +13,11 @@ table fill_for(status: Status) -> Char {
   :in_house => '='
   :departed => '~'
   :repair   => '#'
+}
+
+pub fn legend(ranking: Ranking) -> Text {
+  upgraded = if ranking.kinds.is_empty() { "" } else { "  + upgraded" }
+  "Key: -expected-  =checked in=  ~left~  #repair#  . empty  < > goes on{upgraded}"
 }
 
 // For example, "Mon 2027-01-04".
@@ -61,7 +65,7 @@ fn draw_room(rack: Rack, room: Size, first: Night, end: Int) -> Text {
   while night < end {
     if rack.slip_at(room, night) is some(slip) {
       bar_end = min(slip.end, end)
-      row.add("{bar(slip, night, bar_end)} ")
+      row.add("{bar(slip, rack.is_upgraded(slip), night, bar_end)} ")
       night = bar_end
     } else {
       row.add(".".pad_end(cell_width))
@@ -73,10 +77,12 @@ fn draw_room(rack: Rack, room: Size, first: Night, end: Int) -> Text {
 }
 
 // Draws the part of a slip from `start` to `end`.
-fn bar(slip: Slip, start: Int, end: Int) -> Text {
+fn bar(slip: Slip, is_upgraded: Bool, start: Int, end: Int) -> Text {
   fill = fill_for(slip.status)
   inside = (end - start) * cell_width - 3
-  name = unicode.truncate(if slip.status == :repair { "repair" } else { slip.guest }, inside)
+  mark = if is_upgraded { "+" } else { "" }
+  label = if slip.status == :repair { "repair" } else { slip.guest }
+  name = unicode.truncate("{mark}{label}", inside)
   left = if slip.start < start { '<' } else { fill }
   right = if slip.end > end { '>' } else { fill }
   "{left}{unicode.pad_end(name, inside, fill)}{right}"

@@ -1,5 +1,5 @@
 import ./rack { Room }
-import ./sketch { rack_of }
+import ./sketch { rack_of, three_kinds }
 
 test "a week has a bar for each stay, and marks where it's told to" {
   expect draw(rack_of(["AAAb.#", "", "......ccc"]), 1, [(0, 3), (0, 4)]) == """
@@ -37,6 +37,22 @@ test "long and wide names keep to their nights, and a chart stops with the calen
     1 twin   ~Feath…~ -山田--- .
 
     """
+}
+
+test "an upgraded stay keeps its + when its name is shortened, and when it began in another week" {
+  stay = Slip {
+    guest: "Featherstone",
+    kind: "single",
+    room: 0,
+    start: 0,
+    end: 2,
+    status: :departed,
+  }
+
+  slips = [stay, Slip { ..stay, guest: "Dubois", start: 2, end: 3 }]
+  rack = Rack.of([Room { number: "1", kind: "twin" }], slips, three_kinds)
+    else panic("those don't clash")
+  expect draw(rack, 1).contains("\n1 twin   <+Feat…~ ~+Dubo…~ .  ")
 }
 
 expect week_of(9, 3) == 3 and week_of(10, 3) == 10

@@ -3,6 +3,7 @@ import ./desk { Operation, Reply }
 import ./gaps
 import ./hotel { Hotel, Outcome }
 import ./rack { Night, Rack }
+import ./ranking { Ranking }
 import ./script { Script, Step }
 
 pub data Both<T> { legacy: T, new: T }
@@ -23,12 +24,14 @@ pub data Tally {
   refused_for_room: Int = 0,
   given_up: Int = 0,  // There may have been room for these.
   moves: Int = 0,
+  upgraded_nights: Int = 0,
   nights: List<NightFigures> = [],
 }
 
 // The desks part ways when their answers or their racks first differ. They disagree when one
 // refuses what the other grants.
 pub data Comparison {
+  ranking: Ranking,
   parting: Scene? = none,
   first_disagreement: Scene? = none,
   disagreements: List<Exchange> = [],
@@ -38,7 +41,7 @@ pub data Comparison {
 pub fn compare(script: Script) -> Comparison {
   var legacy = Hotel.open(script.rooms, script.opening, :legacy, script.ranking)
   var new = Hotel.open(script.rooms, script.opening, :reshuffling, script.ranking)
-  var comparison = Comparison {}
+  var comparison = Comparison { ranking: script.ranking }
   for step in script.steps {
     day = new.today
     outcomes = Both { legacy: legacy.apply(step.operation), new: new.apply(step.operation) }
@@ -79,6 +82,10 @@ fn Tally.add(edit self, operation: Operation, outcome: Outcome, day: Night, hote
     (:extend(_, _), _) => @extensions += 1
     (:repair(_, _, _), _) => @repairs += 1
     (_, :closed(report)) => {
+      // The night was sold to just those who are still checked in after the close.
+      @upgraded_nights += hotel.rack.slips.count(
+        slip => slip.status == :in_house and hotel.rack.is_upgraded(slip)
+      )
       gaps_ahead = gaps.count(hotel.rack, hotel.today)
       @nights.push(NightFigures { night: day, rooms_sold: report.rooms_sold, gaps_ahead })
     }

@@ -17,8 +17,9 @@ pub type Hotel {
   pub readonly dirty: List<Bool>,
 }
 
-pub data Move { guest: Text, from: Text, to: Text }
-pub data Outcome { reply: Reply, moves: List<Move> }
+// `is_upgrade` says that the room in `to`, or in `reply`, is better than its guest booked.
+pub data Move { guest: Text, from: Text, to: Text, is_upgrade: Bool = false }
+pub data Outcome { reply: Reply, moves: List<Move>, is_upgrade: Bool = false }
 
 // The ways in which a bug in the Python could break a rule.
 pub table Fault | message: Str {
@@ -43,6 +44,16 @@ pub fn Hotel.open(
 }
 
 pub fn Hotel.apply(edit self, operation: Operation) -> Outcome {
+  var outcome = @carry_out(operation)
+  if outcome.reply is :in_room(_)
+      and operation is :book(guest, _, _, _) | :extend(guest, _) | :check_in(guest) {
+    outcome.is_upgrade = @rack.slips.any(slip => slip.guest == guest and @rack.is_upgraded(slip))
+  }
+
+  outcome
+}
+
+fn Hotel.carry_out(edit self, operation: Operation) -> Outcome {
   var plan = copy @rack, was_asked = false
   reply = @desk.apply(operation, request => {
     was_asked = true
@@ -122,6 +133,7 @@ fn Hotel.follow(edit self, plan: Rack) -> List<Move> {
       guest: was.guest,
       from: plan.rooms[was.room].number,
       to: plan.rooms[room].number,
+      is_upgrade: plan.is_upgraded(plan.slips[at]),
     })
   }
 

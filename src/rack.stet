@@ -114,6 +114,10 @@ pub fn Rack.rooms_allowed(self, booked: Str) -> List<Size> {
   found.sorted_by(at => @ranking.rank(@rooms[at].kind))
 }
 
+pub fn Rack.is_upgraded(self, slip: Slip) -> Bool {
+  @ranking.is_upgrade(slip.kind, @rooms[slip.room].kind)
+}
+
 // The kind that a guest's steps up are counted from: the one that they hold at position `at`, or
 // for a booking that isn't in the rack yet, the one that they ask for.
 pub fn Rack.kind_held(self, at: Size, booked: Str) -> Str {

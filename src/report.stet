@@ -3,20 +3,21 @@ import unicode
 import ./chart
 import ./comparison { Both, Comparison, Exchange, Scene, Tally }
 import ./rack { Night, Rack, Slip }
+import ./ranking { Ranking }
 import ./transcript { describe }
 
 pub fn text(comparison: Comparison, opening: Night) -> Text {
   var sections = List<Text>()
   if comparison.parting is some(parting) {
     sections.push("The desks first part ways at {show_scene(parting, opening)}")
-    sections.push("{chart.legend}  ^ differs\n")
+    sections.push("{chart.legend(comparison.ranking)}  ^ differs\n")
     sections.append(disagreements(comparison, parting, opening))
   } else {
     sections.push("The desks never part ways.\n")
   }
 
   if not comparison.tallies.new.nights.is_empty() { sections.push(nightly(comparison.tallies)) }
-  sections.push(totals(comparison.tallies))
+  sections.push(totals(comparison.tallies, comparison.ranking))
   sections.join("\n")
 }
 
@@ -148,7 +149,7 @@ fn nightly(tallies: Both<Tally>) -> Text {
   unicode.format_table(rows, [:left, :right, :right, :right, :right])
 }
 
-fn totals(tallies: Both<Tally>) -> Text {
+fn totals(tallies: Both<Tally>, ranking: Ranking) -> Text {
   var rows: List<List<Text>> = [
     ["Totals", "Old desk", "New desk"],
     total("Bookings taken", tallies, tally => tally.bookings),
@@ -164,6 +165,10 @@ fn totals(tallies: Both<Tally>) -> Text {
     total("Moves before arrival", tallies, tally => tally.moves),
     total("Room nights sold", tallies, tally => tally.nights.sum(night => night.rooms_sold)),
   ])
+  if not ranking.kinds.is_empty() {
+    rows.push(total("Upgraded nights", tallies, tally => tally.upgraded_nights))
+  }
+
   unicode.format_table(rows, [:left, :right, :right])
 }
 

@@ -26,10 +26,16 @@ fn describe_reply(reply: Reply) -> Text {
   }
 }
 
+fn upgrade_note(is_upgrade: Bool) -> Str {
+  if is_upgrade { " (upgrade)" } else { "" }
+}
+
 pub fn describe(outcome: Outcome) -> Text {
-  reply = describe_reply(outcome.reply)
+  reply = describe_reply(outcome.reply) + upgrade_note(outcome.is_upgrade)
   if outcome.moves.is_empty() { return reply }
-  moves = outcome.moves.map(move => "{move.guest} from {move.from} to {move.to}")
+  moves = outcome.moves.map(
+    move => "{move.guest} from {move.from} to {move.to}{upgrade_note(move.is_upgrade)}"
+  )
   "{reply}; moved {moves.join(", ")}"
 }
 
@@ -50,7 +56,7 @@ pub fn run(script: Script, assigner: Assigner) -> Text {
     text.add("\n{chart.draw(history, first)}")
   }
 
-  text + "\nRooms to clean: {dirty_rooms(hotel)}\n{chart.legend}\n"
+  text + "\nRooms to clean: {dirty_rooms(hotel)}\n{chart.legend(script.ranking)}\n"
 }
 
 pub fn dirty_rooms(hotel: Hotel) -> Text {
