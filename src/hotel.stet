@@ -3,6 +3,7 @@
 import time
 import ./assign
 import ./desk { Assigner, Desk, Desks, Operation, Reply }
+import ./downgrade
 import ./gaps
 import ./rack { Night, Rack, Room }
 import ./ranking { Ranking }
@@ -69,7 +70,7 @@ fn Hotel.carry_out(edit self, operation: Operation) -> Outcome {
   }
 
   if reply is :closed(_) and @assigner == :reshuffling {
-    return Outcome { reply, moves: @close_gaps() }
+    return Outcome { reply, moves: @tidy_rack() }
   }
 
   // The desk looks at the room last, so it has no other reason to refuse this guest.
@@ -86,8 +87,10 @@ pub fn Hotel.history(self) -> Rack {
   Rack.of(@rack.rooms, @desk.view(true).slips, @rack.ranking) else fail Fault.clash
 }
 
-fn Hotel.close_gaps(edit self) -> List<Move> {
+// It's all one plan, so a guest who drops and then closes a gap has moved once.
+fn Hotel.tidy_rack(edit self) -> List<Move> {
   var plan = copy @rack
+  downgrade.drop_guests(edit plan)
   gaps.close(edit plan, @today)
   @desk.reassign(plan.slips.map(slip => slip.room))
   @follow(plan)

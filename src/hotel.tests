@@ -4,7 +4,7 @@ import ./assign { Request }
 import ./desk { Desks, View }
 import ./model
 import ./rack { Slip }
-import ./sketch { drawn, rack_of }
+import ./sketch { drawn, rack_of, three_kinds }
 
 fn day(number: Night) -> time.Date { time.Date.from_day_number(number) }
 
@@ -287,4 +287,88 @@ test "the early arrivals meet both refusals, and reshuffles of each size" {
   for moves in 1..=3 {
     expect checked.count(outcome => outcome.moves.size == moves) >= 10
   }
+}
+
+fn is_above_booking(rack: Rack, slip: Slip) -> Bool { rack.rooms[slip.room].kind != slip.kind }
+
+// Works random weeks with upgrades. It checks each request's cost and each close's drops against
+// the model, and the answers against what Python keeps. Returns the outcomes.
+fn check_upgrades(seed: u32) -> List<Outcome> {
+  kinds: List<Text> = ["twin", "single", "suite", "single", "twin"]
+  rooms = List.filled_by(5, at => Room { number: "{at + 1}", kind: kinds[at] })
+  var rng = random.new(seed), hotel = Hotel.open(rooms, day(0), :reshuffling, three_kinds)
+  var booked = Map<Text, Text>(), outcomes = List<Outcome>()
+  for _ in 0..120 {
+    var operation = random_operation(edit rng, hotel)
+    if edit operation is :book(_, kind, _, _) { kind = kinds[rng.below(5)] }
+    before = copy hotel.rack
+    var request = request_of(operation, before)
+    if operation is :check_in(guest)
+        and open_booking(before, guest) is some(slip)
+        and before.slips[slip].status == :expected
+        and before.slips[slip].start == hotel.today {
+      request = :ready_room(Arrival { slip, ready: before.ready_rooms(hotel.dirty) })
+    }
+
+    outcome = hotel.apply(operation)
+    after = hotel.rack
+    if request is some(asked) {
+      cost = if outcome.reply is :refused(_) {
+        none
+      } else {
+        some(model.cost_of(before, after.slips))
+      }
+
+      expect cost == model.least_cost_of(before, asked) and outcome.reply != :refused(:gave_up)
+    }
+
+    if operation is :book(guest, kind, _, _) and outcome.reply is :in_room(_) {
+      booked[guest] = kind
+    }
+
+    expect after.slips.all(slip => slip.status == :repair or booked.get(slip.guest) == slip.kind)
+    if operation is :book(guest, _, _, _) | :extend(guest, _) | :check_in(guest)
+        and outcome.reply is :in_room(_) {
+      expect outcome.is_upgrade
+        == after.slips.any(slip => slip.guest == guest and is_above_booking(after, slip))
+    } else {
+      expect not outcome.is_upgrade
+    }
+
+    var unmoved = copy after.slips, moves = List<Move>()
+    for at, now in after.slips {
+      was = before.slips[open_booking(before, now.guest) else continue]
+      if was.room == now.room { continue }
+      unmoved[at].room = was.room
+      moves.push(Move {
+        guest: now.guest,
+        from: "{was.room + 1}",
+        to: "{now.room + 1}",
+        is_upgrade: is_above_booking(after, now),
+      })
+    }
+
+    expect outcome.moves == moves
+    if operation == :close {
+      closed = Rack.of(rooms, unmoved, three_kinds) else panic("everyone is back where they were")
+      expect after.slips.map(slip => kinds[slip.room])
+        == model.after_drops(closed).0.map(slip => kinds[slip.room])
+    }
+
+    outcomes.push(outcome)
+  }
+
+  outcomes
+}
+
+test "the rules for upgrades hold in what Python keeps, through random weeks" (seed: u32) {
+  _ = check_upgrades(seed)
+}
+
+test "the random weeks have upgrades for the guest who asks, for others, and after a close" {
+  var seen = List<Outcome>()
+  for seed in 0..60 { seen.append(check_upgrades(u32(seed))) }
+  expect seen.count(outcome => outcome.is_upgrade) >= 20
+  with_upgrade = seen.filter(outcome => outcome.moves.any(move => move.is_upgrade))
+  expect with_upgrade.size >= 20 and with_upgrade.any(outcome => outcome.reply is :closed(_))
 }

@@ -908,3 +908,48 @@ test "a free suite is only given once it's known that no twin can be" with scena
       == "refused, as the search for a reshuffle gave up"
   })
 }
+
+test "an upgraded guest goes back down for another's booking, or after a close" with scenarios {
+  input = """
+    open 2027-01-04
+    rooms single 101
+    rooms double 201
+    rooms suite 301
+    upgrades single double suite
+    book Ames single 2027-01-06 2
+    book Berg single 2027-01-06 2
+    cancel Ames
+    book Costa double 2027-01-06 2
+    book Diaz single 2027-01-07 2
+    cancel Costa
+    close
+    close
+    close
+    """
+  expected = """
+    Mon 2027-01-04
+      book Ames single 2027-01-06 2: room 101
+      book Berg single 2027-01-06 2: room 201 (upgrade)
+      cancel Ames: done
+      book Costa double 2027-01-06 2: room 201; moved Berg from 201 to 101
+      book Diaz single 2027-01-07 2: room 301 (upgrade)
+      cancel Costa: done
+      close: 0 rooms sold; moved Diaz from 301 to 201 (upgrade)
+    Tue 2027-01-05
+      close: 0 rooms sold
+    Wed 2027-01-06
+      close: 0 rooms sold; no-shows: Berg; moved Diaz from 201 to 101
+
+    2027-01     Mon 4    Tue 5    Wed 6    Thu 7    Fri 8    Sat 9    Sun 10
+    101 single  .        .        .        -Diaz------------ .        .
+    201 double  .        .        .        .        .        .        .
+    301 suite   .        .        .        .        .        .        .
+
+    Rooms to clean: none
+    Key: -expected-  =checked in=  ~left~  #repair#  . empty  < > goes on  + upgraded
+
+    """
+  with_tool(() => {
+    expect run_command("run -", input: input) == CommandResult { stdout: expected }
+  })
+}

@@ -184,3 +184,23 @@ pub fn lowest_free_room(rack: Rack, others: [Slip], stay: Slip, rooms: [Size]) -
 
   none
 }
+
+// Returns the slips once upgraded guests have dropped, and the number of passes in which any did.
+pub fn after_drops(rack: Rack) -> (List<Slip>, Int) {
+  all_rooms = List.filled_by(rack.rooms.size, at => Size(at))
+  var slips = copy rack.slips, passes = 0
+  loop {
+    before = copy slips
+    for at, stay in before {
+      if stay.status != :expected { continue }
+      room = lowest_free_room(rack, slips, stay, all_rooms) else continue
+      if places_above(rack, rack.rooms[room].kind, rack.rooms[stay.room].kind) is some(above)
+          and above > 0 {
+        slips[at].room = room
+      }
+    }
+
+    if slips == before { return (slips, passes) }
+    passes += 1
+  }
+}
