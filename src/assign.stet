@@ -1,5 +1,5 @@
 // The new room assignment. It pencils a request into the rack, and reshuffles if that clashes.
-import ./rack { Night, Rack, Slip }
+import ./rack { Night, Rack, Slip, is_sound }
 import ./search { Arrival }
 import ./shortcut
 import ./upgrade
@@ -38,7 +38,7 @@ pub fn place(edit rack: Rack, request: Request) -> Verdict {
 
   claim if result == :placed { is_granted(request, (old rack).slips.size, rack) }
 
-  // The next two claims would say less than they seem to if `is_way` left out some reshuffles.
+  // The claims below would say less than they seem to if `is_way` left out some reshuffles.
   claim if result == :placed { is_way(old rack, request, rack) }
 
   // What fits with no move or upgrade is always granted that way.
@@ -89,6 +89,14 @@ pub fn place(edit rack: Rack, request: Request) -> Verdict {
   if Rack.of(rack.rooms, wanted, rack.ranking) is some(unmoved) {
     rack = unmoved
     return :placed
+  }
+
+  prove every other: Rack {
+    not (is_way(rack, request, other) and moves_nobody(rack, other) and nobody_goes_up(rack, other))
+  }
+
+  prove every room in 0..rack.rooms.size {
+    not (request is :ready_room(guest) and can_walk_in(rack, guest, room))
   }
 
   arrival: Arrival? = if request is :ready_room(guest) { guest } else { none }
@@ -206,6 +214,34 @@ spec fn is_granted(request: Request, count_before: Int, rack: Rack) -> Bool {
 
 // Returns the slips with the request among them, though they may clash, and its position.
 fn pencil_in(rack: Rack, request: Request) -> (List<Slip>, Size)? {
+  claim every other: Rack {
+    if is_way(rack, request, other) { result is not none }
+  }
+
+  // What fits is pencilled in without a clash.
+  claim every other: Rack {
+    if is_way(rack, request, other) and moves_nobody(rack, other) and nobody_goes_up(rack, other) {
+      result is some((wanted, _)) and is_sound(rack.rooms, wanted, rack.ranking)
+    }
+  }
+
+  claim every room in 0..rack.rooms.size {
+    if request is :ready_room(guest) and can_walk_in(rack, guest, room) {
+      result is some((wanted, _)) and is_sound(rack.rooms, wanted, rack.ranking)
+    }
+  }
+
+  // It only pencils in an upgrade if every way has one.
+  claim every other: Rack, pencilled: Rack {
+    if is_way(rack, request, other)
+        and nobody_goes_up(rack, other)
+        and result is some((wanted, _))
+        and pencilled.slips == wanted
+        and pencilled.rooms == rack.rooms {
+      nobody_goes_up(rack, pencilled)
+    }
+  }
+
   var slips = copy rack.slips
   match request {
     :book(guest, kind, start, end) => {
@@ -244,6 +280,14 @@ fn best_ready_room(rack: Rack, guest: Arrival) -> Size? {
 // free, this picks the one that the old desk would.
 fn least_booked(rack: Rack, rooms: [Size], held: Str, start: Night, end: Night) -> Size? {
   claim if result is some(room) { rooms.has(room) }
+  claim every room in rooms {
+    if can_be_cleared(rack, room, start, end) {
+      result is some(chosen)
+        and (rack.ranking.is_upgrade(held, rack.rooms[room].kind)
+          or not rack.ranking.is_upgrade(held, rack.rooms[chosen].kind))
+    }
+  }
+
   claim every free in rooms {
     if is_free(rack, free, start, end)
         and not rack.ranking.is_upgrade(held, rack.rooms[free].kind) {
@@ -264,6 +308,12 @@ fn least_booked(rack: Rack, rooms: [Size], held: Str, start: Night, end: Night) 
         in_the_way.count(slip => slip.room == room),
       )
     )
+}
+
+spec fn can_be_cleared(rack: Rack, room: Int, start: Int, end: Int) -> Bool {
+  every slip in rack.slips {
+    slip.room != room or slip.end <= start or end <= slip.start or slip.status == :expected
+  }
 }
 
 spec fn is_free(rack: Rack, room: Int, start: Int, end: Int) -> Bool {

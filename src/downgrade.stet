@@ -13,6 +13,10 @@ spec fn can_drop(rack: Rack, guest: Slip, room: Size) -> Bool {
     }
 }
 
+spec fn cannot_drop(rack: Rack, guest: Slip) -> Bool {
+  every room in 0..rack.rooms.size { not can_drop(rack, guest, room) }
+}
+
 // Nothing differs but the rooms of expected guests, and each who has moved is in a lower kind.
 spec fn has_only_drops(before: Rack, after: Rack) -> Bool {
   after.rooms == before.rooms
@@ -30,13 +34,15 @@ spec fn has_only_drops(before: Rack, after: Rack) -> Bool {
 // Goes through the guests in booking order, and again if a drop may have freed a room.
 pub fn drop_guests(edit rack: Rack) {
   claim has_only_drops(old rack, rack)
-  claim every guest in rack.slips {
-    every room in 0..rack.rooms.size { not can_drop(rack, guest, room) }
-  }
+  claim every guest in rack.slips { cannot_drop(rack, guest) }
 
   loop {
     var is_settled = true
     for at in 0..rack.slips.size {
+      invariant if is_settled {
+        every guest in rack.slips[..at] { cannot_drop(rack, guest) }
+      }
+
       room = lower_room(rack, rack.slips[at]) else continue
       var slips = copy rack.slips
       slips[at].room = room
@@ -50,6 +56,8 @@ pub fn drop_guests(edit rack: Rack) {
 
 // Returns the first free room of the lowest kind that the guest could drop to.
 fn lower_room(rack: Rack, guest: Slip) -> Size? {
+  claim if result is none { cannot_drop(rack, guest) }
+
   if guest.status != :expected or not rack.is_upgraded(guest) { return none }
   rack.rooms_allowed(guest.kind).first_where(room => {
     rack.ranking.is_upgrade(rack.rooms[room].kind, rack.rooms[guest.room].kind)

@@ -26,7 +26,7 @@ pub type Rack {
   claim is_sound(@rooms, @slips, @ranking)
 
 // Every slip is in a room that exists, of a kind that it's allowed, and no two clash.
-spec fn is_sound(rooms: [Room], slips: [Slip], ranking: Ranking) -> Bool {
+pub spec fn is_sound(rooms: [Room], slips: [Slip], ranking: Ranking) -> Bool {
   (every slip in slips {
     slip.room < rooms.size and ranking.allows(slip.kind, rooms[slip.room].kind)
   })
