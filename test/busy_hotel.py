@@ -16,10 +16,12 @@ OPENING = date(2027, 1, 4)
 KINDS = ["single", "double", "suite"]
 
 
-def make_script(early_arrivals=False):
+def make_script(early_arrivals=False, upgrades=False):
     """With early_arrivals, guests come before the last have left, and half the rooms are dirty."""
     rng = random.Random(1)
     lines = [f"open {OPENING}"] + [f"rooms {KINDS[room % 3]} {room}" for room in range(ROOMS)]
+    if upgrades:
+        lines.append(f"upgrades {' '.join(KINDS)}")
     arrivals = {}
     for day in range(DAYS):
         if early_arrivals:
@@ -54,7 +56,7 @@ def guests_listed(answer, label):
     return re.findall(r"\w+", answer.partition(f"{label}: ")[2].partition(";")[0])
 
 
-def check_transcript(transcript):
+def check_transcript(transcript, upgrades=False):
     stays, in_house = {}, set()  # A stay is [room, first night, morning of departure].
     for index, (operation, answer) in enumerate(re.findall(r"^  (.+?): (.*)$", transcript, re.M)):
         moves = re.findall(r"(\w+) from (\d+) to (\d+)", answer)
@@ -65,7 +67,7 @@ def check_transcript(transcript):
         touched = [guest for guest, _, _ in moves]
         for guest, was, now in moves:
             assert guest not in in_house and stays[guest][0] == int(was), (operation, answer)
-            assert int(was) % 3 == int(now) % 3, (operation, answer)
+            assert upgrades or int(was) % 3 == int(now) % 3, (operation, answer)
             stays[guest][0] = int(now)
 
         room = re.match(r"room (\d+)", answer)
@@ -117,10 +119,29 @@ def check_readiness(transcript):
                 today += timedelta(1)
 
 
+def check_kinds(transcript):
+    """Checks that nobody gets less than they booked, and that just the better rooms say so."""
+    booked = {}
+    for operation, answer in re.findall(r"^  (.+?): (?=room|done|\d)(.*)$", transcript, re.M):
+        words = operation.split()
+        if words[0] == "book":
+            booked[words[1]] = KINDS.index(words[2])
+        given = re.findall(r"(?:^room|(\w+) from \d+ to) (\d+)( \(upgrade\))?", answer)
+        for guest, room, note in given:
+            above = int(room) % 3 - booked[guest or words[1]]
+            assert above >= 0 and (above > 0) == bool(note), (operation, answer)
+
+
 early = rack(make_script(early_arrivals=True), "run")
 check_transcript(early)
 check_readiness(early)
 assert re.search(r"^  checkin .*; moved .*, ", early, re.M), "no check-in needed a reshuffle"
+
+upgraded = rack(make_script(early_arrivals=True, upgrades=True), "run")
+check_transcript(upgraded, upgrades=True)
+check_readiness(upgraded)
+check_kinds(upgraded)
+assert "(upgrade)" in upgraded, "nobody was upgraded"
 
 script = make_script()
 check_transcript(rack(script, "run"))
