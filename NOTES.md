@@ -38,12 +38,18 @@ None.
   when the new one moves or upgrades someone, or gives up.
 - A search may give up at its limit of 100,000 dead ends, if it says so and changes nothing. There may
   then be a way. It takes future repairs: twenty or more in random trials of a sold-out hotel, or nine
-  in a script that's made for the purpose. A check-in has one search, however many rooms are ready.
+  in a script that's made for the purpose. A check-in's limits don't grow with the rooms that are ready.
+- A search among ranked kinds may also give up at 300 million looks, which is a second or two's work. A
+  look is about one guest counted on one night. No random trial of a sold-out hotel has reached that.
+- Finding the fewest steps has another 300 million looks, and then takes the best way so far. Random
+  trials never reached that in twelve rooms, and seldom in thirty or more. If the search for any upgrade
+  gives up, a way with few moves is still taken, whatever its steps.
 - `compare` counts a search that gave up in a row of its own, which it leaves out if there were none.
 - A reshuffle moves as few guests as it can, if it finds that way in a million tries. That always
-  covers three moves among thirty rooms of a kind, or two among ninety. Beyond that it may move many
-  more than it has to, but nobody whose old room ends up free for their stay, apart from a guest who's
-  checking in.
+  covers three moves among thirty rooms of a kind, or two among ninety, where the ranked kinds count as
+  one. Beyond that it may move many more than it has to, but nobody whose old room ends up free for
+  their stay, apart from a guest who's checking in. In twelve sold-out rooms with upgrades, about one
+  reshuffle in a thousand reaches that limit.
 - After each nightly close, each upgraded guest who hasn't arrived drops to the first free room of the
   lowest kind that they're allowed, if that's lower than they hold. That goes in booking order, and
   again until nobody can drop. Then gaps are closed, which changes nobody's kind. A room that this

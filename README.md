@@ -11,6 +11,23 @@ be by moving guests who haven't arrived. The rest of arrivals, cleaning and the 
 
     checkin Haddad: room 103; moved Haddad from 101 to 103
 
+## Upgrades
+A script may rank its kinds of room, lowest first, with `upgrades single double suite`. Rather than
+turn a guest away, the new desk may then give anyone who hasn't arrived a later kind than they booked.
+Unlisted kinds neither give nor get upgrades, and the old desk never upgrades.
+
+    repair 101 2027-01-05 1: done; moved Ames from 101 to 201 (upgrade), Berg from 201 to 301 (upgrade)
+
+    2027-01     Mon 4    Tue 5    Wed 6    Thu 7    Fri 8    Sat 9    Sun 10
+    101 single  .        #repair# .        .        .        .        .
+    201 double  .        -+Ames----------- .        .        .        .
+    301 suite   -Costa----------- -+Berg----------- .        .        .
+
+The desk takes the way with the fewest *steps*, each of which is one guest going one kind up, and then
+the fewest moves. An upgraded guest who hasn't arrived may go back down to make room, and after each
+close they drop to the lowest kind that they're allowed and that's free. `(upgrade)` and `+` mark a room
+that's better than was booked, and `compare` ends with the "Upgraded nights" that were sold.
+
 ## Running it
 Building needs Stet, Python 3.11 or later and a C compiler. Keep main.foreign beside the program.
 
@@ -48,6 +65,7 @@ Lines end with LF or CR LF.
 |-|-|
 | `open 2027-01-04` | Sets the first day. This and `rooms` come first. |
 | `rooms double 201 202` | Adds rooms of one kind. |
+| `upgrades single double` | Ranks two or more kinds from earlier `rooms` lines. It comes at most once, before any operation. |
 | `book Ames double 2027-01-04 2` | Books a kind of room, from a date, for some nights. |
 | `extend Ames 1`, `cancel Ames` | Adds nights, or cancels before arrival. |
 | `repair 201 2027-01-09 2` | Takes a room out of use. |
@@ -61,14 +79,19 @@ The desks may give one guest different rooms, so `departures` and `housekeeping`
 ## What's proved, checked and tested
 **Proved** of the assignment code, for every rack:
 - If a reshuffle can't place everyone, its plan leaves all assignments exactly as they were.
-- A booking, an extension or a repair that fits as things stand is granted, and moves nobody.
-- The rooms that count as ready are just those that are clean, with nobody checked in. If one of a
-  guest's kind is free for their whole stay, asking for a ready room gets one, and moves nobody else.
+- A booking, an extension or a repair that fits with no move or upgrade is granted that way.
+- The rooms that count as ready are just those that are clean, with nobody checked in. If one that a
+  guest is allowed is free for their whole stay, and isn't a step up, asking for a ready room gets one,
+  and moves nobody else.
 - If looking for a ready room ends in a refusal, Python is told to change nothing. It only falls
   back on the refusal about the guest's own room if assignment answered "no room".
-- Assignment answers "no room" only if no reshuffle would make room, or else the search was given a
-  problem that has a solution and missed it. That it never misses one is only tested.
-- Assignment answers "gave up" only when the search does, and no way with few moves was found either.
+- Assignment answers "no room" only if no reshuffle among the allowed kinds would make room, or else a
+  search was given a problem that has a solution and missed it. That it never misses one is only tested.
+- Nobody goes up a kind if there's a way for nobody to, with that same exception. This rests on one of
+  the checks below.
+- Assignment answers "gave up" only when a search does, and no way with few moves was found either.
+- Dropping only moves guests who haven't arrived, and only to lower kinds. When it ends, which is before
+  gaps are closed, none of them could drop further.
 - Closing gaps never double-books a room, never moves a guest who has checked in, and changes nobody's
   dates or kind of room.
 - Closing gaps comes to an end, and gaps are counted as they're defined above. None is left that
@@ -81,13 +104,17 @@ none. What counts as a difference, and drawing those weeks, are only tested.
 
 **Checked on every call,** with a proof that the check can't be skipped:
 - The answer to a clash double-books no room, moves only guests who haven't arrived, and
-  keeps everyone's booking, dates and kind of room, apart from the extension that was asked for.
+  keeps everyone's booking and dates, apart from the extension that was asked for.
+- After a reshuffle or a drop, every guest has the kind that they booked, or one that's ranked above it.
+  A drop double-books no room.
+- The search for a way with nobody going up sends nobody up.
 - A reshuffle for a check-in gives the guest one of the rooms that it was told are ready.
 - Closing gaps moves guests only if that leaves fewer gaps.
 
 **Checked after every operation,** since nothing is proved about Python: neither desk has two
-bookings or repairs in a room on the same night, or has moved a guest who has checked in. Whenever
-the new desk asks for rooms or closes gaps, its rack ends up exactly as planned.
+bookings or repairs in a room on the same night, or a guest in a kind that they aren't allowed, or has
+moved a guest who has checked in. Whenever the new desk asks for rooms, drops guests or closes gaps,
+its rack ends up exactly as planned.
 
 **Only tested:**
 - The search finds a way whenever there is one, unless it gives up (NOTES.md says when it may). In
@@ -98,6 +125,11 @@ the new desk asks for rooms or closes gaps, its rack ends up exactly as planned.
 - Through random weeks in five rooms, nobody is checked in to a room that isn't ready, or refused
   when trying every room finds a way. They keep their own ready room, or get the first that's free, and
   the answer lists every move. That covers when the desk looks for a room, and which it offers.
+- With upgrades, no way is missed, the steps and then the moves are fewest, and a guest who moves nobody
+  else gets the first room of the lowest kind. That's compared with trying every room, in five or six.
+  A hundred sold-out fortnights in twelve rooms have to stay within a tenth of the limit on looks.
+- Guests drop in booking order, each to the first free room of the lowest kind.
+- How upgrades are shown and counted.
 - A search that gives up is printed and counted as that, and not as a full hotel.
 - Without repairs, as few gaps are left as possible. With them, moving any one guest wouldn't
   leave fewer, and nor would trading the guests after a gap with a room that's vacated that day.
