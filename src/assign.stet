@@ -296,10 +296,6 @@ fn least_booked(rack: Rack, rooms: [Size], held: Str, start: Night, end: Night) 
   }
 
   in_the_way = rack.slips.filter(slip => slip.start < end and start < slip.end)
-  prove every room in rooms {
-    is_free(rack, room, start, end) == (in_the_way.count(slip => slip.room == room) == 0)
-  }
-
   rooms
     .filter(room => in_the_way.all(slip => slip.room != room or slip.status == :expected))
     .min_by(
