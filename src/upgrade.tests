@@ -52,6 +52,30 @@ test "the random clashes are seen to take up to three steps, and to have no way"
   for steps in 0..=3 { expect endings.count(seen => seen == steps) >= 5 }
 }
 
+test "each tactic finds a ready room for a guest at the desk just when trying every room does" {
+  var rng = random.new(1), solved = 0, unsolved = 0
+  for _ in 0..3000 {
+    (rack, _) = ranked_clash(edit rng, 5, 7)
+    slip = rack.slips.find_where(stay => stay.status == :expected and stay.start == 0) else continue
+    arrival = Arrival { slip, ready: [rng.below(5), rng.below(5)] }
+    var wanted = copy rack.slips
+    wanted[slip].room = rack.rooms_allowed(wanted[slip].kind)
+        .first_where(room => arrival.ready.has(room))
+      else continue
+    fewest = model.least_cost(rack, wanted, arrival)?.0
+    for tactic in Tactic.all {
+      var puzzle = Puzzle.new(rack, wanted, arrival, max_looks)
+      found = puzzle.attempt(fewest, tactic, Int.max_value())
+      expect found.map(way => steps_taken(rack, wanted, way)) == fewest
+      if found is some(way) { expect arrival.ready.has(way[slip]) }
+    }
+
+    if fewest is none { unsolved += 1 } else { solved += 1 }
+  }
+
+  expect solved > 100 and unsolved > 100
+}
+
 test "a search that runs out of looks gives up, and doesn't say no" (seed: u32) {
   var rng = random.new(seed)
   (rack, wanted) = ranked_clash(edit rng, 12, 14)
