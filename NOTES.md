@@ -1,7 +1,12 @@
 # Notes
 
 ## Open questions about the spec
-None.
+A walk-in is meant to do what `book`, `checkin` and, if need be, `cancel` would. In two cases that
+would break a rule that must always hold, so it keeps the rule. Is that what's wanted?
+- The booking moves or upgrades other guests, and then the check-in is refused. `cancel` would leave
+  them moved. A walk-in puts them back, by rules 3 and 9.
+- The booking sends an upgraded guest back down, and the check-in then needs an upgrade, though another
+  way had none. A walk-in takes that other way, by rule 11, so its room may differ from theirs.
 
 ## Rules that must always hold
 1. No room holds two bookings on the same night, or a booking on a night when it's under repair.
@@ -14,9 +19,10 @@ None.
 7. Nobody is checked in to a room that's dirty, or that the last guest hasn't left.
 8. The new desk never tells a guest that their room isn't ready when moving guests who haven't arrived,
    among the kinds that they're allowed, would give them a ready room for their whole stay.
-9. A check-in that's refused leaves all assignments exactly as they were.
+9. A check-in or a walk-in that's refused leaves all assignments exactly as they were.
 10. Every guest always has the kind that they booked, or one that the script ranks above it.
-11. Nobody goes up a kind when the request could be met with nobody going up.
+11. Nobody goes up a kind when the request could be met with nobody going up. A walk-in is one request.
+12. A walk-in ends either checked in or with no booking made.
 
 ## Other rules
 - Only room assignment is replaced, which includes the choice of a room at check-in. The rest of
@@ -34,6 +40,11 @@ None.
   words, about the guest's own room, and isn't counted under "Refused for want of a room".
 - A check-in's answer lists every move, the guest's own included, in the order that the bookings were
   made. `compare` counts them all under "Moves before arrival".
+- A walk-in's refusal is worded and counted as that of the step that refused. If their name already has
+  an open booking, that's left alone. One that's granted counts under "Bookings taken".
+- A walk-in's answer lists each other guest who ends up in a different room once, from their old room to
+  their last, in booking order. The walk-in is never listed, or counted as a move. The fewest steps and
+  moves are found for the booking and then for the check-in, and not for the two together.
 - A booking takes the first free room of its kind, as at the old desk, so the desks only part ways
   when the new one moves or upgrades someone, or gives up.
 - A search may give up at its limit of 100,000 dead ends, if it says so and changes nothing. There may
@@ -67,4 +78,5 @@ None.
 - A chart's weeks are counted from the opening date.
 - `compare` marks each night, from the day of the operation on, when a room has different guests or
   only one desk has checked its guest in. It charts each week in which a room begins to differ, and
-  the week of the first night that a booking, an extension, a repair or a check-in asked for.
+  the week of the first night that a booking, an extension, a repair or a check-in asked for. For a
+  walk-in, that's tonight.
