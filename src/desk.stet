@@ -5,12 +5,14 @@ import ./rack { Night, Room, Slip }
 
 pub type NightCount = Int where it >= 1
 
+// Python has no `walk_in`. The Hotel makes one out of a booking and a check-in.
 pub type Operation =
   | book(guest: Text, kind: Text, arrival: time.Date, nights: NightCount)
   | extend(guest: Text, nights: NightCount)
   | cancel(guest: Text)
   | repair(room: Text, start: time.Date, nights: NightCount)
   | check_in(guest: Text)
+  | walk_in(guest: Text, kind: Text, nights: NightCount)
   | check_out(guest: Text)
   | departures
   | clean(room: Text)

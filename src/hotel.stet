@@ -2,7 +2,7 @@
 // so the rack is read back and checked after every operation.
 import time
 import ./assign
-import ./desk { Assigner, Desk, Desks, Operation, Reply }
+import ./desk { Assigner, Desk, Desks, NightCount, Operation, Reply }
 import ./downgrade
 import ./gaps
 import ./rack { Night, Rack, Room }
@@ -45,9 +45,16 @@ pub fn Hotel.open(
 }
 
 pub fn Hotel.apply(edit self, operation: Operation) -> Outcome {
-  var outcome = @carry_out(operation)
+  var outcome = match operation {
+    :walk_in(guest, kind, nights) => @walk_in(guest, kind, nights)
+    else => @carry_out(operation)
+  }
+
   if outcome.reply is :in_room(_)
-      and operation is :book(guest, _, _, _) | :extend(guest, _) | :check_in(guest) {
+      and operation is :book(guest, _, _, _)
+        | :extend(guest, _)
+        | :check_in(guest)
+        | :walk_in(guest, _, _) {
     outcome.is_upgrade = @rack.slips.any(slip => slip.guest == guest and @rack.is_upgraded(slip))
   }
 
@@ -80,6 +87,24 @@ fn Hotel.carry_out(edit self, operation: Operation) -> Outcome {
   }
 
   Outcome { reply, moves }
+}
+
+// Books from today, and checks in. The booking may move other guests, so if the check-in is
+// refused, cancelling isn't enough: they have to be put back.
+fn Hotel.walk_in(edit self, guest: Str, kind: Str, nights: NightCount) -> Outcome {
+  before = copy @rack
+  booking = @carry_out(:book(guest, kind, time.Date.from_day_number(@today), nights))
+  if booking.reply is :refused(_) { return booking }
+
+  reply = @carry_out(:check_in(guest)).reply
+  if reply is :in_room(_) {
+    return Outcome { reply, moves: moves_between(before, @rack) }
+  }
+
+  _ = @carry_out(:cancel(guest))
+  @desk.reassign(before.slips.map(slip => slip.room))
+  _ = @follow(before)
+  Outcome { reply, moves: [] }
 }
 
 // The rack with every night that has been worked.
@@ -128,20 +153,26 @@ fn Hotel.check_in_elsewhere(edit self, guest: Str) -> Outcome? {
 fn Hotel.follow(edit self, plan: Rack) -> List<Move> {
   claim if succeeds { @rack.slips == plan.slips }
 
+  moves = moves_between(@rack, plan)
+  @read_back()
+  if @rack.slips != plan.slips { fail Fault.ignored_plan }
+  moves
+}
+
+// `after` has the same slips in the same order, and perhaps a new one, which hasn't moved.
+fn moves_between(before: Rack, after: Rack) -> List<Move> {
   var moves = List<Move>()
-  for at, was in @rack.slips {
-    room = plan.slips[at].room
+  for at, was in before.slips {
+    room = after.slips[at].room
     if room == was.room { continue }
     moves.push(Move {
       guest: was.guest,
-      from: plan.rooms[was.room].number,
-      to: plan.rooms[room].number,
-      is_upgrade: plan.is_upgraded(plan.slips[at]),
+      from: after.rooms[was.room].number,
+      to: after.rooms[room].number,
+      is_upgrade: after.is_upgraded(after.slips[at]),
     })
   }
 
-  @read_back()
-  if @rack.slips != plan.slips { fail Fault.ignored_plan }
   moves
 }
 

@@ -372,3 +372,27 @@ test "the random weeks have upgrades for the guest who asks, for others, and aft
   with_upgrade = seen.filter(outcome => outcome.moves.any(move => move.is_upgrade))
   expect with_upgrade.size >= 20 and with_upgrade.any(outcome => outcome.reply is :closed(_))
 }
+
+test "a walk-in who's refused at check-in puts back the guest whom their booking moved" {
+  var hotel = hotel_after(:reshuffling, [
+    :walk_in("X", "twin", 1),
+    :check_out("X"),
+    :book("a", "twin", day(0), 1),
+    :book("y", "twin", day(1), 1),
+    :book("b", "twin", day(1), 1),
+    :cancel("y"),
+    :walk_in("Z", "twin", 1),
+    :check_out("Z"),
+  ])
+  expect drawn(hotel.rack) == "a .b" and hotel.dirty == [true, true]
+  expect hotel.apply(:walk_in("C", "twin", 2))
+    == Outcome { reply: :refused(:room_dirty), moves: [] }
+  expect drawn(hotel.history()) == "a .b"
+  expect not hotel.apply(:book("c", "twin", day(0), 2)).moves.is_empty()
+}
+
+test "a walk-in can't stay past the end of the calendar" {
+  var hotel = hotel_after(each(Assigner.all), [])
+  expect hotel.apply(:walk_in("A", "twin", Int.max_value())).reply == :refused(:off_calendar)
+  expect hotel.history().slips.is_empty()
+}

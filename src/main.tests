@@ -953,3 +953,206 @@ test "an upgraded guest goes back down for another's booking, or after a close" 
     expect run_command("run -", input: input) == CommandResult { stdout: expected }
   })
 }
+
+test "a walk-in gets a ready room, and is then like any guest who has checked in" with scenarios {
+  input = """
+    open 2027-01-04
+    rooms single 101 102
+    walkin Ames single 1
+    close
+    departures
+    walkin Berg single 2
+    extend Berg 1
+    checkin Berg
+    cancel Berg
+    close
+    """
+  expected = """
+    Mon 2027-01-04
+      walkin Ames single 1: room 101
+      close: 1 room sold
+    Tue 2027-01-05
+      departures: Ames left
+      walkin Berg single 2: room 102
+      extend Berg 1: room 102
+      checkin Berg: refused, as the guest has already checked in
+      cancel Berg: refused, as the guest has already checked in
+      close: 1 room sold
+
+    2027-01     Mon 4    Tue 5    Wed 6    Thu 7    Fri 8    Sat 9    Sun 10
+    101 single  ~Ames~~~ .        .        .        .        .        .
+    102 single  .        =Berg===================== .        .        .
+
+    Rooms to clean: 101 102
+    Key: -expected-  =checked in=  ~left~  #repair#  . empty  < > goes on
+
+    """
+  with_tool(() => {
+    expect run_command("run -", input: input) == CommandResult { stdout: expected }
+  })
+}
+
+test "a walk-in whom the old desk can't check in leaves no booking" with scenarios {
+  input = """
+    open 2027-01-04
+    rooms single 101 102
+    walkin Ames single 1
+    close
+    departures
+    walkin Berg single 2
+    cancel Berg
+    walkin Costa single 1
+    clean 101
+    walkin Berg single 2
+    close
+    """
+  expected = """
+    Mon 2027-01-04
+      walkin Ames single 1: room 101
+      close: 1 room sold
+    Tue 2027-01-05
+      departures: Ames left
+      walkin Berg single 2: refused, as the room hasn't been cleaned
+      cancel Berg: refused, as there's no open booking in that name
+      walkin Costa single 1: refused, as the room hasn't been cleaned
+      clean 101: done
+      walkin Berg single 2: room 101
+      close: 1 room sold
+
+    2027-01     Mon 4    Tue 5    Wed 6    Thu 7    Fri 8    Sat 9    Sun 10
+    101 single  ~Ames~~~ =Berg============ .        .        .        .
+    102 single  .        .        .        .        .        .        .
+
+    Rooms to clean: 101
+    Key: -expected-  =checked in=  ~left~  #repair#  . empty  < > goes on
+
+    """
+  with_tool(() => {
+    expect run_command("run --old -", input: input) == CommandResult { stdout: expected }
+  })
+}
+
+test "a walk-in is refused in the words of the step that refused" with scenarios {
+  input = """
+    open 2027-01-04
+    rooms single 101
+    rooms double 201
+    book Ames double 2027-01-04 1
+    walkin Ames single 1
+    walkin Berg suite 1
+    walkin Berg double 1
+    checkin Ames
+    close
+    walkin Berg double 1
+    close
+    """
+  expected = """
+    Mon 2027-01-04
+      book Ames double 2027-01-04 1: room 201
+      walkin Ames single 1: refused, as there's already an open booking in that name
+      walkin Berg suite 1: refused, as there's no such kind of room
+      walkin Berg double 1: refused, as it clashes with a booking or a repair
+      checkin Ames: room 201
+      close: 1 room sold
+    Tue 2027-01-05
+      walkin Berg double 1: refused, as the last guest hasn't left the room
+      close: 0 rooms sold; checked out late: Ames
+
+    2027-01     Mon 4    Tue 5    Wed 6    Thu 7    Fri 8    Sat 9    Sun 10
+    101 single  .        .        .        .        .        .        .
+    201 double  ~Ames~~~ .        .        .        .        .        .
+
+    Rooms to clean: 201
+    Key: -expected-  =checked in=  ~left~  #repair#  . empty  < > goes on
+
+    """
+  with_tool(() => {
+    expect run_command("run -", input: input) == CommandResult { stdout: expected }
+  })
+}
+
+test "a walk-in's answer lists only other guests, and only if they end up elsewhere"
+    with scenarios {
+  input = """
+    open 2027-01-04
+    rooms double 201 202
+    walkin Ito double 1
+    close
+    departures
+    book Ames double 2027-01-05 1
+    book Costa double 2027-01-06 1
+    book Berg double 2027-01-06 1
+    cancel Costa
+    walkin Diaz double 2
+    """
+  expected = """
+    Mon 2027-01-04
+      walkin Ito double 1: room 201
+      close: 1 room sold
+    Tue 2027-01-05
+      departures: Ito left
+      book Ames double 2027-01-05 1: room 201
+      book Costa double 2027-01-06 1: room 201
+      book Berg double 2027-01-06 1: room 202
+      cancel Costa: done
+      walkin Diaz double 2: room 202; moved Berg from 202 to 201
+
+    2027-01     Mon 4    Tue 5    Wed 6    Thu 7    Fri 8    Sat 9    Sun 10
+    201 double  ~Ito~~~~ -Ames--- -Berg--- .        .        .        .
+    202 double  .        =Diaz============ .        .        .        .
+
+    Rooms to clean: 201
+    Key: -expected-  =checked in=  ~left~  #repair#  . empty  < > goes on
+
+    """
+  with_tool(() => {
+    expect run_command("run -", input: input) == CommandResult { stdout: expected }
+  })
+}
+
+test "a walk-in may be upgraded, and may send another guest up" with scenarios {
+  input = """
+    open 2027-01-04
+    rooms single 101
+    rooms double 201
+    rooms suite 301
+    upgrades single double suite
+    walkin Ames single 3
+    book Berg double 2027-01-05 1
+    book Costa suite 2027-01-04 1
+    walkin Diaz single 2
+    checkin Costa
+    close
+    """
+  expected = """
+    Mon 2027-01-04
+      walkin Ames single 3: room 101
+      book Berg double 2027-01-05 1: room 201
+      book Costa suite 2027-01-04 1: room 301
+      walkin Diaz single 2: room 201 (upgrade); moved Berg from 201 to 301 (upgrade)
+      checkin Costa: room 301
+      close: 3 rooms sold
+
+    2027-01     Mon 4    Tue 5    Wed 6    Thu 7    Fri 8    Sat 9    Sun 10
+    101 single  =Ames===================== .        .        .        .
+    201 double  =+Diaz=========== .        .        .        .        .
+    301 suite   =Costa== -+Berg-- .        .        .        .        .
+
+    Rooms to clean: 101 201 301
+    Key: -expected-  =checked in=  ~left~  #repair#  . empty  < > goes on  + upgraded
+
+    """
+  with_tool(() => {
+    expect run_command("run -", input: input) == CommandResult { stdout: expected }
+  })
+}
+
+test "a walkin line with a date can't be read" with scenarios {
+  input = "open 2027-01-04\nrooms single 101\nwalkin Ames single 2027-01-04 1\n"
+  with_tool(() => {
+    expect run_command("run -", input: input) == CommandResult {
+      exit_code: 2,
+      stderr: "rack: line 3: expected `walkin GUEST KIND NIGHTS`\n",
+    }
+  })
+}

@@ -20,6 +20,7 @@ const forms: List<Text> = [
   "cancel GUEST",
   "repair ROOM DATE NIGHTS",
   "checkin GUEST",
+  "walkin GUEST KIND NIGHTS",
   "checkout GUEST",
   "departures",
   "clean ROOM",
@@ -55,6 +56,7 @@ fn parse_operation(words: [Str]) -> Operation {
     ["cancel", guest] => :cancel(guest)
     ["repair", room, date, nights] => :repair(room, parse_date(date), parse_nights(nights))
     ["checkin", guest] => :check_in(guest)
+    ["walkin", guest, kind, nights] => :walk_in(guest, kind, parse_nights(nights))
     ["checkout", guest] => :check_out(guest)
     ["departures"] => :departures
     ["clean", room] => :clean(room)

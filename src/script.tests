@@ -16,6 +16,7 @@ test "every operation is read" {
       cancel Zoë
       repair 2 2027-01-06 3
       checkin Bo
+      walkin Cy suite 2
       checkout Bo
       departures
       clean 1
@@ -29,6 +30,7 @@ test "every operation is read" {
     :cancel("Zoë"),
     :repair("2", jan(6), 3),
     :check_in("Bo"),
+    :walk_in("Cy", "suite", 2),
     :check_out("Bo"),
     :departures,
     :clean("1"),
@@ -94,6 +96,9 @@ test "a mistake names its line" {
   expect mistake("{hotel}dance") == "3: there's no operation named dance"
   expect mistake("{hotel}extend Bo") == "3: expected `extend GUEST NIGHTS`"
   expect mistake("{hotel}extend Bo 0") == "3: expected a number of nights, from 1 up, but found 0"
+  expect mistake("{hotel}walkin Bo twin") == "3: expected `walkin GUEST KIND NIGHTS`"
+  expect mistake("{hotel}walkin Bo twin 0")
+    == "3: expected a number of nights, from 1 up, but found 0"
   expect mistake("{hotel}cancel \u{1b}[2J") == "3: this has a control character"
   expect mistake(concat([hotel, [0xff]])) == "3: this isn't UTF-8"
 }
