@@ -78,7 +78,7 @@ fn Tally.add(edit self, operation: Operation, outcome: Outcome, day: Night, hote
     (_, :refused(:no_room)) => @refused_for_room += 1
     (_, :refused(:gave_up)) => @given_up += 1
     (_, :refused(_)) => {}
-    (:book(_, _, _, _), _) => @bookings += 1
+    (:book(_, _, _, _) | :walk_in(_, _, _), _) => @bookings += 1
     (:extend(_, _), _) => @extensions += 1
     (:repair(_, _, _), _) => @repairs += 1
     (_, :closed(report)) => {

@@ -1156,3 +1156,91 @@ test "a walkin line with a date can't be read" with scenarios {
     }
   })
 }
+
+test "compare counts a walk-in as a booking, or as the refusal that it met" with scenarios {
+  input = """
+    open 2027-01-04
+    rooms single 101 102
+    walkin Ames single 1
+    close
+    departures
+    walkin Berg single 2
+    housekeeping
+    walkin Costa single 1
+    walkin Diaz single 1
+    close
+    """
+  expected = """
+    The desks first part ways at line 6, Tue 2027-01-05: walkin Berg single 2
+      Old desk: refused, as the room hasn't been cleaned
+      New desk: room 102
+
+    Old desk
+    2027-01     Mon 4    Tue 5    Wed 6    Thu 7    Fri 8    Sat 9    Sun 10
+    101 single  ~Ames~~~ .        .        .        .        .        .
+    102 single  .        .        .        .        .        .        .
+                         ^^^^^^^^ ^^^^^^^^
+
+    New desk
+    2027-01     Mon 4    Tue 5    Wed 6    Thu 7    Fri 8    Sat 9    Sun 10
+    101 single  ~Ames~~~ .        .        .        .        .        .
+    102 single  .        =Berg============ .        .        .        .
+                         ^^^^^^^^ ^^^^^^^^
+
+    Key: -expected-  =checked in=  ~left~  #repair#  . empty  < > goes on  ^ differs
+
+    Later disagreements:
+    line 9, Tue 2027-01-05: walkin Diaz single 1
+      Old desk: room 102
+      New desk: refused, as it clashes with a booking or a repair
+
+    Night           Sold, old  Sold, new  Gaps, old  Gaps, new
+    Mon 2027-01-04          1          1          0          0
+    Tue 2027-01-05          2          2          0          0
+
+    Totals                      Old desk  New desk
+    Bookings taken                     3         3
+    Extensions granted                 0         0
+    Repairs scheduled                  0         0
+    Refused for want of a room         0         1
+    Moves before arrival               0         0
+    Room nights sold                   3         3
+
+    """
+  with_tool(() => {
+    expect run_command("compare -", input: input) == CommandResult { stdout: expected }
+  })
+}
+
+test "compare charts tonight for a walk-in whom the desks refuse in different words"
+    with scenarios {
+  with_tool(() => {
+    output = compared("""
+      walkin X twin 1
+      walkin Y twin 1
+      checkout X
+      checkout Y
+      book A twin 2027-01-04 1
+      book Z twin 2027-01-05 1
+      book B twin 2027-01-05 1
+      cancel Z
+      walkin C twin 2
+      """)
+    expect output.starts_with("""
+      The desks first part ways at line 11, Mon 2027-01-04: walkin C twin 2
+        Old desk: refused, as it clashes with a booking or a repair
+        New desk: refused, as the room hasn't been cleaned
+
+      Old desk
+      2027-01  Mon 4    Tue 5
+      """)
+    expect not output.contains("^^")
+    expect output.contains("""
+      Bookings taken                     5         5
+      Extensions granted                 0         0
+      Repairs scheduled                  0         0
+      Refused for want of a room         1         0
+      Moves before arrival               0         0
+      """)
+  })
+}

@@ -77,7 +77,7 @@ fn first_night_asked_for(scene: Scene) -> Night? {
       .filter(slip => slip.guest == guest and slip.status != :departed)
       .map(slip => slip.end)
       .min()
-    :check_in(_) => scene.exchange.day
+    :check_in(_) | :walk_in(_, _, _) => scene.exchange.day
     else => none
   }
 }
