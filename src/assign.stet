@@ -1,6 +1,6 @@
 // The new room assignment. It pencils a request into the rack, and reshuffles if that clashes.
 import ./rack { Night, Rack, Slip, is_sound }
-import ./search { Arrival }
+import ./search { Arrival, GaveUp }
 import ./shortcut
 import ./upgrade
 
@@ -103,6 +103,45 @@ pub fn place(edit rack: Rack, request: Request) -> Verdict {
   verdict = reshuffle(edit rack, wanted, asker, arrival, may_go_up: false)
   if verdict != :no_room or not rack.ranking.lists(wanted[asker].kind) { return verdict }
   reshuffle(edit rack, wanted, asker, arrival, may_go_up: true)
+}
+
+// `booked` is `before` with a walk-in's booking. That may have sent one upgraded guest down, when
+// only another's going down would free a ready room, and then the check-in sends someone up. If it
+// would, this returns a rack where the walk-in has a ready room and nobody has gone up, if there is
+// one.
+pub fn sparing_an_upgrade(before: Rack, booked: Rack, ready: [Size]) -> Rack? {
+  claim if succeeds and result is some(plan) {
+    nobody_goes_up(before, plan) and plan.slips.last() is some(stay) and ready.has(stay.room)
+  }
+
+  // Otherwise the booking's search, or the check-in's, already covers every way with nobody going
+  // up.
+  if sends_anyone_up(before, booked) or not sends_anyone_down(before, booked) { return none }
+
+  guest = Arrival { slip: before.slips.size, ready: copy ready }
+  var usual = copy booked
+  if place(edit usual, :ready_room(guest)) != :placed or not sends_anyone_up(before, usual) {
+    return none
+  }
+
+  stay = booked.slips[guest.slip]
+  rooms = before.rooms_of_kind(stay.kind).filter(room => ready.has(room))
+  room = try least_booked(before, rooms, stay.kind, stay.start, stay.end)
+  wanted = before.slips + [Slip { ..stay, room }]
+  var plan = copy before
+  match reshuffle(edit plan, wanted, guest.slip, guest, may_go_up: false) {
+    :placed => plan
+    :no_room => none
+    :gave_up => fail GaveUp {}
+  }
+}
+
+fn sends_anyone_up(before: Rack, after: Rack) -> Bool {
+  before.steps_in(after.slips, after.slips.map(slip => slip.room)) > 0
+}
+
+fn sends_anyone_down(before: Rack, after: Rack) -> Bool {
+  after.steps_in(before.slips, before.slips.map(slip => slip.room)) > 0
 }
 
 // The search goes first, as it's quick to rule out a full hotel. If it gives up, no way is known,

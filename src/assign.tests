@@ -355,3 +355,76 @@ test "each kind of request is seen to send guests up and down, and to be refused
     }
   }
 }
+
+// A single and a suite stand empty, and the three twins hold upgraded guests and then repairs.
+fn twins_of_upgraded_guests(edit rng: random.Rng) -> Rack {
+  kinds: List<Text> = ["single", "twin", "twin", "twin", "suite"]
+  rooms = List.filled_by(5, at => Room { number: "{at + 1}", kind: kinds[at] })
+  var slips = List<Slip>()
+  for room in 1..=3 {
+    start = rng.below(3)
+    end = start + 1 + rng.below(4)
+    slips.push(Slip {
+      guest: "g{room}",
+      kind: kinds[rng.below(5) / 4],
+      room,
+      start,
+      end,
+      status: :expected,
+    })
+
+    if rng.chance(0.7) {
+      slips.push(Slip { guest: "", kind: "twin", room, start: end, end: end + 1, status: :repair })
+    }
+  }
+
+  Rack.of(rooms, slips, three_kinds) else panic("each repair follows its room's guest")
+}
+
+// Books a walk-in and finds them a ready room, and checks that nobody goes up if trying every room
+// finds a way for nobody to. Returns whether an upgrade had to be spared.
+fn check_walk_in(seed: u32) -> Bool {
+  var rng = random.new(seed)
+  before = twins_of_upgraded_guests(edit rng)
+  stay = Slip {
+    guest: "w",
+    kind: "twin",
+    room: 1,
+    start: 0,
+    end: 2 + rng.below(3),
+    status: :expected,
+  }
+
+  ready = List.filled_by(5, at => Size(at)).filter(_ => rng.chance(0.7))
+  guest = Arrival { slip: before.slips.size, ready }
+  var booked = copy before
+  if place(edit booked, :book(stay.guest, stay.kind, stay.start, stay.end)) != :placed {
+    return false
+  }
+
+  var usual = copy booked
+  verdict = place(edit usual, :ready_room(guest))
+  least = model.least_cost(before, before.slips + [stay], guest)
+  is_needless = verdict == :placed and model.cost_of(before, usual.slips).0 > 0 and least?.0 == 0
+  plan = sparing_an_upgrade(before, booked, ready) else {
+    expect not is_needless
+    return false
+  }
+
+  expect is_needless and model.cost_of(before, plan.slips) == least
+  expect ready.has(plan.slips[guest.slip].room)
+  true
+}
+
+test "a walk-in only leaves the usual two steps if they send someone up for nothing" (seed: u32) {
+  _ = check_walk_in(seed)
+}
+
+test "some random walk-ins are spared an upgrade" {
+  var spared = 0
+  for seed in 0..3000 {
+    if check_walk_in(u32(seed)) { spared += 1 }
+  }
+
+  expect spared >= 10
+}

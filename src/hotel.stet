@@ -96,15 +96,24 @@ fn Hotel.walk_in(edit self, guest: Str, kind: Str, nights: NightCount) -> Outcom
   booking = @carry_out(:book(guest, kind, time.Date.from_day_number(@today), nights))
   if booking.reply is :refused(_) { return booking }
 
-  reply = @carry_out(:check_in(guest)).reply
+  reply = @check_in_walk_in(guest, before)
   if reply is :in_room(_) {
     return Outcome { reply, moves: moves_between(before, @rack) }
   }
 
   _ = @carry_out(:cancel(guest))
-  @desk.reassign(before.slips.map(slip => slip.room))
-  _ = @follow(before)
+  _ = @hand_over(before)
   Outcome { reply, moves: [] }
+}
+
+// A walk-in is one request, so going up is counted from the rack `before` their booking.
+fn Hotel.check_in_walk_in(edit self, guest: Str, before: Rack) -> Reply {
+  better = assign.sparing_an_upgrade(before, @rack, @rack.ready_rooms(@dirty)) catch _ {
+    return :refused(:gave_up)
+  }
+
+  if better is some(plan) { _ = @hand_over(plan) }
+  @carry_out(:check_in(guest)).reply
 }
 
 // The rack with every night that has been worked.
@@ -117,8 +126,7 @@ fn Hotel.tidy_rack(edit self) -> List<Move> {
   var plan = copy @rack
   downgrade.drop_guests(edit plan)
   gaps.close(edit plan, @today)
-  @desk.reassign(plan.slips.map(slip => slip.room))
-  @follow(plan)
+  @hand_over(plan)
 }
 
 // Gives a ready room to a guest whose own isn't, and asks the desk again. Returns none if there's
@@ -141,12 +149,17 @@ fn Hotel.check_in_elsewhere(edit self, guest: Str) -> Outcome? {
     :placed => {}
   }
 
-  @desk.reassign(plan.slips.map(planned => planned.room))
-  moves = @follow(plan)
+  moves = @hand_over(plan)
   reply = @desk.apply(:check_in(guest), _ => panic("the desk asks for no room at a check-in"))
   @read_back()
   if reply is not :in_room(_) { fail Fault.ignored_plan }
   Outcome { reply, moves }
+}
+
+// Gives the desk a plan for the slips that it has, and returns who has moved.
+fn Hotel.hand_over(edit self, plan: Rack) -> List<Move> {
+  @desk.reassign(plan.slips.map(slip => slip.room))
+  @follow(plan)
 }
 
 // Checks that the desk now has exactly the rack that was planned, and returns who has moved.

@@ -1244,3 +1244,30 @@ test "compare charts tonight for a walk-in whom the desks refuse in different wo
       """)
   })
 }
+
+test "a walk-in isn't upgraded if another guest's going down would free a ready room"
+    with scenarios {
+  start = """
+    open 2027-01-04
+    rooms single 101
+    rooms double 201 202
+    rooms suite 301
+    upgrades single double suite
+    walkin Ito double 1
+    checkout Ito
+    book Ames single 2027-01-04 4
+    book Berg single 2027-01-04 3
+    book Costa single 2027-01-06 2
+    cancel Ames
+    repair 201 2027-01-07 1
+    """
+  with_tool(() => {
+    expect run_command(
+      "run -",
+      input: "{start}\nbook Diaz double 2027-01-04 3\ncheckin Diaz",
+    ).stdout
+      .contains("3: room 201; moved Berg from 201 to 101\n  checkin Diaz: room 301 (upgrade);")
+    expect run_command("run -", input: "{start}\nwalkin Diaz double 3").stdout
+      .contains("  walkin Diaz double 3: room 202; moved Costa from 202 to 101\n")
+  })
+}
