@@ -396,3 +396,99 @@ test "a walk-in can't stay past the end of the calendar" {
   expect hotel.apply(:walk_in("A", "twin", Int.max_value())).reply == :refused(:off_calendar)
   expect hotel.history().slips.is_empty()
 }
+
+// What a student would type in place of a walk-in. Returns the last step's outcome, and whether the
+// booking moved anyone.
+fn Hotel.book_and_check_in(edit self, guest: Str, kind: Str, nights: Int) -> (Outcome, Bool) {
+  booking = @apply(:book(guest, kind, day(@today), nights))
+  if booking.reply is :refused(_) { return (booking, false) }
+  (@apply(:check_in(guest)), not booking.moves.is_empty())
+}
+
+// Works random weeks at two hotels, one of which books and checks in where the other takes a
+// walk-in. Returns each walk-in's outcome, and whether their booking moved anyone.
+fn check_walk_ins(assigner: Assigner, ranking: Ranking, seed: u32) -> List<(Outcome, Bool)> {
+  var rng = random.new(seed), checked = List<(Outcome, Bool)>()
+  var hotel = Hotel.open(five_rooms(), day(0), assigner, ranking)
+  var by_hand = Hotel.open(five_rooms(), day(0), assigner, ranking)
+  for _ in 0..100 {
+    operation = random_operation(edit rng, hotel)
+    expect hotel.apply(operation) == by_hand.apply(operation)
+    if rng.chance(0.85) { continue }
+
+    guest = "g{rng.below(99)}"
+    kind = if rng.chance(0.7) { "twin" } else { "suite" }
+    nights = 1 + rng.below(3)
+    before = copy hotel.rack
+    ready = before.ready_rooms(hotel.dirty)
+    history = hotel.history()
+    outcome = hotel.apply(:walk_in(guest, kind, nights))
+    (expected, was_reshuffled) = by_hand.book_and_check_in(guest, kind, nights)
+    checked.push((outcome, was_reshuffled))
+    if expected.reply is :refused(_) {
+      expect outcome == expected and hotel.history().slips == history.slips
+      if by_hand.rack.slips.size > before.slips.size { _ = by_hand.apply(:cancel(guest)) }
+      _ = by_hand.hand_over(before)
+      continue
+    }
+
+    after = hotel.rack
+    stay = after.slips[before.slips.size]
+    expect stay.guest == guest and stay.status == :in_house and ready.has(stay.room)
+
+    // Rule 11 comes before giving the same room.
+    arrival = Arrival { slip: before.slips.size, ready }
+    if model.cost_of(before, by_hand.rack.slips).0 > 0
+        and model.least_cost(
+          before,
+          before.slips + [Slip { ..stay, status: :expected }],
+          arrival,
+        )?.0 == 0 {
+      expect model.cost_of(before, after.slips).0 == 0
+      break
+    }
+
+    var moves = List<Move>()
+    for at, was in before.slips {
+      now = after.slips[at]
+      if now.room == was.room { continue }
+      is_upgrade = is_above_booking(after, now)
+      moves.push(Move {
+        guest: was.guest,
+        from: "{was.room + 1}",
+        to: "{now.room + 1}",
+        is_upgrade,
+      })
+    }
+
+    expect outcome == Outcome { ..expected, moves }
+    expect hotel.history().slips == by_hand.history().slips and hotel.dirty == by_hand.dirty
+  }
+
+  checked
+}
+
+test "a walk-in does what booking and checking in would, or else changes nothing" (
+  seed: u32,
+  assigner: Assigner,
+  has_upgrades: Bool,
+) {
+  _ = check_walk_ins(assigner, if has_upgrades { three_kinds } else { Ranking {} }, seed)
+}
+
+test "the random walk-ins meet each refusal, upgrades, and reshuffles that are kept and undone" {
+  var seen = List<(Outcome, Bool)>()
+  for seed in 0..80 {
+    seen.append(check_walk_ins(:reshuffling, three_kinds, u32(seed)))
+  }
+
+  reasons: List<desk.Refusal> = [:name_taken, :no_room, :room_occupied, :room_dirty]
+  for reason in reasons {
+    expect seen.any(((outcome, _)) => outcome.reply == :refused(reason))
+  }
+
+  expect seen.count(((outcome, _)) => outcome.is_upgrade) >= 10
+  expect seen.count(((outcome, _)) => not outcome.moves.is_empty()) >= 10
+  expect seen.count(((outcome, was_reshuffled)) => was_reshuffled and outcome.reply is :refused(_))
+    >= 5
+}

@@ -1271,3 +1271,14 @@ test "a walk-in isn't upgraded if another guest's going down would free a ready 
       .contains("  walkin Diaz double 3: room 202; moved Costa from 202 to 101\n")
   })
 }
+
+test "a walk-in whose check-in gives up says so, and leaves no booking" with scenarios {
+  set_time_limit(120s)
+  input = maze_at_check_in(8).replace("checkin Zed", "cancel Zed\nwalkin Zed twin 19\ncancel Zed")
+  with_tool(() => {
+    expect run_command("run -", input: input).stdout.contains("""
+        walkin Zed twin 19: refused, as the search for a reshuffle gave up
+        cancel Zed: refused, as there's no open booking in that name
+      """)
+  })
+}
