@@ -16,7 +16,7 @@ OPENING = date(2027, 1, 4)
 KINDS = ["single", "double", "suite"]
 
 
-def make_script(early_arrivals=False, upgrades=False):
+def make_script(early_arrivals=False, upgrades=False, walk_ins=False):
     """With early_arrivals, guests come before the last have left, and half the rooms are dirty."""
     rng = random.Random(1)
     lines = [f"open {OPENING}"] + [f"rooms {KINDS[room % 3]} {room}" for room in range(ROOMS)]
@@ -40,6 +40,8 @@ def make_script(early_arrivals=False, upgrades=False):
             lines.append(f"checkin {guest}")
             if rng.random() < 0.3:
                 lines.append(f"extend {guest} {rng.randint(1, 2)}")
+        for number in range(ROOMS // 6 if walk_ins else 0):
+            lines.append(f"walkin w{day}x{number} {rng.choice(KINDS)} {rng.randint(1, 5)}")
         lines.append("close")
     return "\n".join(lines)
 
@@ -54,6 +56,20 @@ def rack(script, *arguments):
 
 def guests_listed(answer, label):
     return re.findall(r"\w+", answer.partition(f"{label}: ")[2].partition(";")[0])
+
+
+def in_two_steps(transcript):
+    """Rewrites each walk-in that was granted as a booking and a check-in, for the checks below."""
+    lines = []
+    for line in transcript.splitlines():
+        if day := re.fullmatch(r"\w{3} (\d{4}-\d\d-\d\d)", line):
+            today = day[1]
+        if granted := re.fullmatch(r"  walkin (\w+) (\w+) (\d+): ((room [^;]+).*)", line):
+            guest, kind, nights, answer, room = granted.groups()
+            lines.append(f"  book {guest} {kind} {today} {nights}: {answer}")
+            line = f"  checkin {guest}: {room}"
+        lines.append(line)
+    return "\n".join(lines)
 
 
 def check_transcript(transcript, upgrades=False):
@@ -142,6 +158,14 @@ check_transcript(upgraded, upgrades=True)
 check_readiness(upgraded)
 check_kinds(upgraded)
 assert "(upgrade)" in upgraded, "nobody was upgraded"
+
+walked_in = rack(make_script(early_arrivals=True, upgrades=True, walk_ins=True), "run")
+check_transcript(in_two_steps(walked_in), upgrades=True)
+check_readiness(in_two_steps(walked_in))
+check_kinds(in_two_steps(walked_in))
+assert re.search(r"^  walkin .*; moved ", walked_in, re.M), "no walk-in needed a reshuffle"
+assert re.search(r"^  walkin .*: refused, as the (room|last)", walked_in, re.M), "all got a room"
+assert not re.search(r"no-shows: [^;\n]*\bw\d", walked_in), "a walk-in left a booking behind"
 
 script = make_script()
 check_transcript(rack(script, "run"))
