@@ -92,16 +92,28 @@ fn Hotel.carry_out(edit self, operation: Operation) -> Outcome {
 // Books from today, and checks in. The booking may move other guests, so if the check-in is
 // refused, cancelling isn't enough: they have to be put back.
 fn Hotel.walk_in(edit self, guest: Str, kind: Str, nights: NightCount) -> Outcome {
-  before = copy @rack
-  booking = @carry_out(:book(guest, kind, time.Date.from_day_number(@today), nights))
-  if booking.reply is :refused(_) { return booking }
-
-  reply = @check_in_walk_in(guest, before)
-  if reply is :in_room(_) {
-    return Outcome { reply, moves: moves_between(before, @rack) }
+  // A walk-in ends either checked in, or with no booking made and nobody moved.
+  claim if succeeds {
+    if result.reply is :in_room(_) {
+      @rack.slips.any(slip => slip.guest == guest and slip.status == :in_house)
+    } else {
+      @rack.slips == (old @rack).slips
+    }
   }
 
-  _ = @carry_out(:cancel(guest))
+  before = copy @rack
+  var reply = @carry_out(:book(guest, kind, time.Date.from_day_number(@today), nights)).reply
+  if reply is :in_room(_) {
+    reply = @check_in_walk_in(guest, before)
+    if reply is :in_room(_) {
+      is_in = @rack.slips.any(slip => slip.guest == guest and slip.status == :in_house)
+      if not is_in { fail Fault.ignored_plan }
+      return Outcome { reply, moves: moves_between(before, @rack) }
+    }
+
+    _ = @carry_out(:cancel(guest))
+  }
+
   _ = @hand_over(before)
   Outcome { reply, moves: [] }
 }

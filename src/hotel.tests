@@ -492,3 +492,9 @@ test "the random walk-ins meet each refusal, upgrades, and reshuffles that are k
   expect seen.count(((outcome, was_reshuffled)) => was_reshuffled and outcome.reply is :refused(_))
     >= 5
 }
+
+test "a desk that gives a walk-in a room but doesn't check them in is caught" {
+  var hotel = hotel_after(:legacy, [])
+  for _ in 0..2 { Desks.apply.answer_next(:ok(:in_room("1"))) }
+  expect hotel.apply(:walk_in("A", "twin", 1)) fails Fault.ignored_plan
+}
