@@ -70,6 +70,7 @@ Lines end with LF or CR LF.
 | `extend Ames 1`, `cancel Ames` | Adds nights, or cancels before arrival. |
 | `repair 201 2027-01-09 2` | Takes a room out of use. |
 | `checkin Ames`, `checkout Ames` | Checking in needs a ready room. The old desk only tries the guest's own. |
+| `walkin Ames double 2` | Books from today and checks in. If either is refused, there's no booking and nobody moves. |
 | `departures` | Checks out everyone who's due to leave today. |
 | `clean 201`, `housekeeping` | Cleans one room, or all of them. |
 | `close` | Checks out anyone overdue, releases no-shows, and starts the next day. |
@@ -88,7 +89,7 @@ The desks may give one guest different rooms, so `departures` and `housekeeping`
 - Assignment answers "no room" only if no reshuffle among the allowed kinds would make room, or else a
   search was given a problem that has a solution and missed it. That it never misses one is only tested.
 - Nobody goes up a kind if there's a way for nobody to, with that same exception. This rests on one of
-  the checks below.
+  the checks below. It covers a walk-in's booking and check-in each alone, and not the two together.
 - Assignment answers "gave up" only when a search does, and no way with few moves was found either.
 - Dropping only moves guests who haven't arrived, and only to lower kinds. When it ends, which is before
   gaps are closed, none of them could drop further.
@@ -110,6 +111,8 @@ none. What counts as a difference, and drawing those weeks, are only tested.
 - The search for a way with nobody going up sends nobody up.
 - A reshuffle for a check-in gives the guest one of the rooms that it was told are ready.
 - Closing gaps moves guests only if that leaves fewer gaps.
+- A walk-in who's given a room is checked in. One who's refused leaves every open booking and repair
+  exactly as it was, and none of their own.
 
 **Checked after every operation,** since nothing is proved about Python: neither desk has two
 bookings or repairs in a room on the same night, or a guest in a kind that they aren't allowed, or has
@@ -128,6 +131,9 @@ its rack ends up exactly as planned.
 - With upgrades, no way is missed, the steps and then the moves are fewest, and a guest who moves nobody
   else gets the first room of the lowest kind. That's compared with trying every room, in five or six.
   A hundred sold-out fortnights in twelve rooms have to stay within a tenth of the limit on looks.
+- Through random weeks in five rooms, at both desks, a walk-in gets the room or the refusal that `book`
+  and `checkin` would, and the answer lists just the others who end up elsewhere. Where those two would
+  send someone up for nothing, a walk-in doesn't. That's compared with trying every room.
 - Guests drop in booking order, each to the first free room of the lowest kind.
 - How upgrades are shown and counted.
 - A search that gives up is printed and counted as that, and not as a full hotel.
