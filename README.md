@@ -81,25 +81,30 @@ The desks may give one guest different rooms, so `departures` and `housekeeping`
 **Proved** of the assignment code, for every rack:
 - If a reshuffle can't place everyone, its plan leaves all assignments exactly as they were.
 - A booking, an extension or a repair that fits with no move or upgrade is granted that way.
-- The rooms that count as ready are just those that are clean, with nobody checked in. If one that a
-  guest is allowed is free for their whole stay, and isn't a step up, asking for a ready room gets one,
-  and moves nobody else.
-- If looking for a ready room ends in a refusal, Python is told to change nothing. It only falls
-  back on the refusal about the guest's own room if assignment answered "no room".
-- Assignment answers "no room" only if no reshuffle among the allowed kinds would make room, or else a
-  search was given a problem that has a solution and missed it. That it never misses one is only tested.
-- Nobody goes up a kind if there's a way for nobody to, with that same exception. This rests on one of
-  the checks below. It covers a walk-in's booking and check-in each alone, and not the two together.
-- Assignment answers "gave up" only when a search does, and no way with few moves was found either.
+- The rooms that count as ready are just those that are clean, with nobody checked in.
+- A guest who needs a ready room gets one with nobody else moved, if one that they're allowed is free
+  for their whole stay and isn't a step up.
+- If the search for a ready room fails, nothing is changed. The guest is then only told that their room
+  isn't ready if the search's answer was "no room", and not if it gave up.
+- The answer is "no room" only if no reshuffle among the allowed kinds would make room, or the search
+  missed one. That it never misses one is only tested.
+- Nobody goes up a kind if there's a way for nobody to, unless the search missed that way. This rests
+  on one of the checks below.
+- The answer is "gave up" only if a search did give up. Nothing is proved about how often that happens,
+  and there may have been room, even in a better kind that's free.
 - Dropping only moves guests who haven't arrived, and only to lower kinds. When it ends, which is before
   gaps are closed, none of them could drop further.
 - Closing gaps never double-books a room, never moves a guest who has checked in, and changes nobody's
   dates or kind of room.
-- Closing gaps comes to an end, and gaps are counted as they're defined above. None is left that
-  could be closed by moving just the guest after it to a room that's vacated that day, unless another
-  guest arrives in their room as they leave. That holds with repairs too.
+- Closing gaps comes to an end, and gaps are counted as they're defined above.
+- No gap is left that could be closed by moving just the guest after it to a room of the same kind that's
+  vacated that day, unless that would open a gap before the next guest in their old room. That holds
+  with repairs too.
 
 These proofs stop at the plan and the answer that are handed to Python, and don't rule out a panic.
+They cover a walk-in's booking and check-in each alone, and not the two together. That a guest is
+allowed every kind that's ranked above their own is only tested.
+
 Of the charts, one thing is proved: looking for the nights on which a room begins to differ misses
 none. What counts as a difference, and drawing those weeks, are only tested.
 
@@ -111,8 +116,8 @@ none. What counts as a difference, and drawing those weeks, are only tested.
 - The search for a way with nobody going up sends nobody up.
 - A reshuffle for a check-in gives the guest one of the rooms that it was told are ready.
 - Closing gaps moves guests only if that leaves fewer gaps.
-- A walk-in who's given a room is checked in. One who's refused leaves every open booking and repair
-  exactly as it was, and none of their own.
+- A walk-in who's given a room is checked in. One who's refused makes no booking, and leaves every open
+  booking and repair exactly as it was.
 
 **Checked after every operation,** since nothing is proved about Python: neither desk has two
 bookings or repairs in a room on the same night, or a guest in a kind that they aren't allowed, or has
@@ -132,8 +137,10 @@ its rack ends up exactly as planned.
   else gets the first room of the lowest kind. That's compared with trying every room, in five or six.
   A hundred sold-out fortnights in twelve rooms have to stay within a tenth of the limit on looks.
 - Through random weeks in five rooms, at both desks, a walk-in gets the room or the refusal that `book`
-  and `checkin` would, and the answer lists just the others who end up elsewhere. Where those two would
-  send someone up for nothing, a walk-in doesn't. That's compared with trying every room.
+  and `checkin` would, and the answer lists just the others who end up elsewhere.
+- A walk-in sends nobody up if they can be taken with nobody going up, even where `book` and `checkin`
+  would. That's compared with trying every room. But a walk-in may move more guests than it has to, and
+  if it needs an upgrade, may upgrade more.
 - Guests drop in booking order, each to the first free room of the lowest kind.
 - How upgrades are shown and counted.
 - A search that gives up is printed and counted as that, and not as a full hotel.
