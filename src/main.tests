@@ -1282,3 +1282,55 @@ test "a walk-in whose check-in gives up says so, and leaves no booking" with sce
       """)
   })
 }
+
+test "a walk-in whom both desks refuse doesn't hide where they part" with scenarios {
+  input = """
+    open 2027-01-04
+    rooms double 201 202
+    book Ames double 2027-01-04 1
+    book Berg double 2027-01-04 1
+    checkin Ames
+    checkin Berg
+    close
+    departures
+    book Costa double 2027-01-05 1
+    book Diaz double 2027-01-06 1
+    book Eze double 2027-01-06 1
+    cancel Diaz
+    walkin Wolf double 2
+    housekeeping
+    checkin Costa
+    book Fox double 2027-01-09 1
+    book Gil double 2027-01-09 2
+    cancel Fox
+    book Hart double 2027-01-07 1
+    close
+    """
+  expected = """
+    The desks first part ways at line 20, Tue 2027-01-05: close
+      Old desk: 1 room sold
+      New desk: 1 room sold; moved Hart from 201 to 202
+
+    Old desk
+    2027-01     Mon 4    Tue 5    Wed 6    Thu 7    Fri 8    Sat 9    Sun 10
+    201 double  ~Ames~~~ =Costa== .        -Hart--- .        .        .
+                                           ^^^^^^^^
+    202 double  ~Berg~~~ .        -Eze---- .        .        -Gil-------------
+                                           ^^^^^^^^
+
+    New desk
+    2027-01     Mon 4    Tue 5    Wed 6    Thu 7    Fri 8    Sat 9    Sun 10
+    201 double  ~Ames~~~ =Costa== .        .        .        .        .
+                                           ^^^^^^^^
+    202 double  ~Berg~~~ .        -Eze---- -Hart--- .        -Gil-------------
+                                           ^^^^^^^^
+
+    Key: -expected-  =checked in=  ~left~  #repair#  . empty  < > goes on  ^ differs
+
+    Neither desk refuses anything that the other grants.
+
+    """
+  with_tool(() => {
+    expect run_command("compare -", input: input).stdout.starts_with(expected)
+  })
+}
