@@ -79,3 +79,60 @@ test "the desks part where their separate transcripts first differ" (seed: u32) 
   expect comparison.first_disagreement?.exchange.step.line == disagreeing.first()
   expect comparison.disagreements.map(exchange => exchange.step.line) == disagreeing
 }
+
+// Both rooms begin dirty, so the desks often have different reasons to refuse a walk-in.
+fn script_with_walk_ins(seed: u32) -> Script {
+  var rng = random.new(seed), source = """
+    open 2027-01-01
+    rooms twin 1 2
+    walkin X twin 1
+    walkin Y twin 1
+    checkout X
+    checkout Y
+
+    """
+  for at in 0..16 {
+    source.add(match rng.below(16) {
+      0..=5 => "book g{at} twin 2027-01-0{1 + rng.below(3)} 1\n"
+      6..=8 => "cancel g{rng.below(at + 1)}\n"
+      9..=13 => "walkin g{at} twin {1 + rng.below(3)}\n"
+      14 => "clean {1 + rng.below(2)}\n"
+      else => "close\n"
+    })
+  }
+
+  script.parse(source) catch _ { panic("that script has no mistake") }
+}
+
+// Returns whether the desks had answered in different words while their racks were still the same.
+fn check_parting(week: Script) -> Bool {
+  var legacy = Hotel.open(week.rooms, week.opening, :legacy), words_differed = false
+  var new = Hotel.open(week.rooms, week.opening, :reshuffling), parting: Int? = none
+  for step in week.steps {
+    are_answers_alike = legacy.apply(step.operation) == new.apply(step.operation)
+    if legacy.history().slips != new.history().slips {
+      parting = step.line
+      break
+    }
+
+    if not are_answers_alike { words_differed = true }
+  }
+
+  expect compare(week).parting?.exchange.step.line == parting
+  words_differed
+}
+
+test "the desks part at the first line after which their racks differ" (seed: u32) {
+  _ = check_parting(random_script(seed))
+  _ = check_parting(script_with_walk_ins(seed))
+}
+
+test "that holds in the random scripts where their words differ first" {
+  set_time_limit(120s)
+  var seen = 0
+  for seed in 0..400 {
+    if check_parting(script_with_walk_ins(u32(seed))) { seen += 1 }
+  }
+
+  expect seen >= 10
+}
