@@ -15,7 +15,8 @@ would break a rule that must always hold, so it keeps the rule. Is that what's w
 4. A reshuffle changes only room numbers: nobody loses their booking or their dates.
 5. Nobody is told that there's no room when moving guests who haven't arrived, among the kinds that
    they're allowed, would make room.
-6. Both desks get the same operations, and the place where they first part ways is never missed.
+6. Both desks get the same operations, and `compare` names the first line after which their racks
+   differ. A line that both refuse is never a parting, whatever their words.
 7. Nobody is checked in to a room that's dirty, or that the last guest hasn't left.
 8. The new desk never tells a guest that their room isn't ready when moving guests who haven't arrived,
    among the kinds that they're allowed, would give them a ready room for their whole stay.
@@ -45,8 +46,7 @@ would break a rule that must always hold, so it keeps the rule. Is that what's w
 - A walk-in's answer lists each other guest who ends up in a different room once, from their old room to
   their last, in booking order. The walk-in is never listed, or counted as a move. The fewest steps and
   moves are found for the booking and then for the check-in, and not for the two together.
-- A booking takes the first free room of its kind, as at the old desk, so the desks only part ways
-  when the new one moves or upgrades someone, or gives up.
+- A booking takes the first free room of its kind, as at the old desk.
 - A search may give up at its limit of 100,000 dead ends, if it says so and changes nothing. There may
   then be a way. It takes future repairs: twenty or more in random trials of a sold-out hotel, or nine
   in a script that's made for the purpose. A check-in's limits don't grow with the rooms that are ready.

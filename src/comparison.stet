@@ -28,8 +28,8 @@ pub data Tally {
   nights: List<NightFigures> = [],
 }
 
-// The desks part ways when their answers or their racks first differ. They disagree when one
-// refuses what the other grants.
+// The desks part ways when their racks first differ. They disagree when one refuses what the other
+// grants.
 pub data Comparison {
   ranking: Ranking,
   parting: Scene? = none,
@@ -49,8 +49,7 @@ pub fn compare(script: Script) -> Comparison {
     comparison.tallies.new.add(step.operation, outcomes.new, day, new)
 
     exchange = Exchange { step, day, outcomes }
-    are_alike = outcomes.legacy == outcomes.new and legacy.rack.slips == new.rack.slips
-    if comparison.parting is none and not are_alike {
+    if comparison.parting is none and legacy.rack.slips != new.rack.slips {
       comparison.parting = scene(exchange, legacy, new)
     }
 

@@ -93,9 +93,9 @@ fn script_with_walk_ins(seed: u32) -> Script {
     """
   for at in 0..16 {
     source.add(match rng.below(16) {
-      0..=5 => "book g{at} twin 2027-01-0{1 + rng.below(3)} 1\n"
-      6..=8 => "cancel g{rng.below(at + 1)}\n"
-      9..=13 => "walkin g{at} twin {1 + rng.below(3)}\n"
+      0..=6 => "book g{at} twin 2027-01-0{1 + rng.below(4)} {1 + rng.below(2)}\n"
+      7 | 8 => "cancel g{rng.below(at + 1)}\n"
+      9..=13 => "walkin g{at} twin {2 + rng.below(3)}\n"
       14 => "clean {1 + rng.below(2)}\n"
       else => "close\n"
     })

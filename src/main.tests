@@ -217,18 +217,8 @@ test "compare doesn't count a search that gave up as a full hotel" with scenario
   set_time_limit(120s)
   with_tool(() => {
     output = run_command("compare -", input: maze(8, "checkin Zed")).stdout
-    expect output.starts_with("""
-      The desks first part ways at line 24, Fri 2027-01-01: book Cy twin 2027-01-23 2
-        Old desk: refused, as it clashes with a booking or a repair
-        New desk: refused, as the search for a reshuffle gave up
-
-      Old desk
-      2027-01  Fri 22
-      """)
-    expect not output.contains("^^")
+    expect output.starts_with("The desks never part ways.\n")
     expect output.ends_with("""
-      Neither desk refuses anything that the other grants.
-
       Totals                         Old desk  New desk
       Bookings taken                       11        11
       Extensions granted                    0         0
@@ -588,18 +578,11 @@ test "a check-in only blames the room if the search ends, and moves nobody" with
   })
 }
 
-test "compare charts and counts a check-in whose search gave up" with scenarios {
+test "compare counts a check-in whose search gave up" with scenarios {
   set_time_limit(120s)
   with_tool(() => {
     output = run_command("compare -", input: maze_at_check_in(8)).stdout
-    expect output.starts_with("""
-      The desks first part ways at line 35, Fri 2027-01-01: checkin Zed
-        Old desk: refused, as the room hasn't been cleaned
-        New desk: refused, as the search for a reshuffle gave up
-
-      Old desk
-      2027-01  Fri 1    Sat 2
-      """)
+    expect output.starts_with("The desks never part ways.\n")
     expect output.contains("""
       Refused for want of a room            0         0
       Refused as the search gave up         0         1
@@ -1212,8 +1195,7 @@ test "compare counts a walk-in as a booking, or as the refusal that it met" with
   })
 }
 
-test "compare charts tonight for a walk-in whom the desks refuse in different words"
-    with scenarios {
+test "compare counts each desk's own reason for a walk-in whom both refuse" with scenarios {
   with_tool(() => {
     output = compared("""
       walkin X twin 1
@@ -1226,15 +1208,7 @@ test "compare charts tonight for a walk-in whom the desks refuse in different wo
       cancel Z
       walkin C twin 2
       """)
-    expect output.starts_with("""
-      The desks first part ways at line 11, Mon 2027-01-04: walkin C twin 2
-        Old desk: refused, as it clashes with a booking or a repair
-        New desk: refused, as the room hasn't been cleaned
-
-      Old desk
-      2027-01  Mon 4    Tue 5
-      """)
-    expect not output.contains("^^")
+    expect output.starts_with("The desks never part ways.\n")
     expect output.contains("""
       Bookings taken                     5         5
       Extensions granted                 0         0
