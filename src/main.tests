@@ -1303,8 +1303,170 @@ test "a walk-in whom both desks refuse doesn't hide where they part" with scenar
 
     Neither desk refuses anything that the other grants.
 
+    Refused at both desks:
+    line 13, Tue 2027-01-05: walkin Wolf double 2
+      Old desk: refused, as it clashes with a booking or a repair
+      New desk: refused, as the room hasn't been cleaned
+
+    Night           Sold, old  Sold, new  Gaps, old  Gaps, new
+    Mon 2027-01-04          2          2          0          0
+    Tue 2027-01-05          1          1          2          1
+
+    Totals                      Old desk  New desk
+    Bookings taken                     8         8
+    Extensions granted                 0         0
+    Repairs scheduled                  0         0
+    Refused for want of a room         1         0
+    Moves before arrival               0         1
+    Room nights sold                   3         3
+
     """
   with_tool(() => {
-    expect run_command("compare -", input: input).stdout.starts_with(expected)
+    expect run_command("compare -", input: input) == CommandResult { stdout: expected }
+  })
+}
+
+test "compare lists the typing slips that both desks refuse" with scenarios {
+  input = """
+    open 2027-01-04
+    rooms double 201 202
+    repair 2O1 2027-01-04 2
+    book Ames Double 2027-01-04 2
+    checkin Ames
+    """
+  expected = """
+    The desks never part ways.
+
+    Refused at both desks:
+    line 3, Mon 2027-01-04: repair 2O1 2027-01-04 2
+      Old desk: refused, as there's no such room
+      New desk: refused, as there's no such room
+    line 4, Mon 2027-01-04: book Ames Double 2027-01-04 2
+      Old desk: refused, as there's no such kind of room
+      New desk: refused, as there's no such kind of room
+    line 5, Mon 2027-01-04: checkin Ames
+      Old desk: refused, as there's no open booking in that name
+      New desk: refused, as there's no open booking in that name
+
+    Totals                      Old desk  New desk
+    Bookings taken                     0         0
+    Extensions granted                 0         0
+    Repairs scheduled                  0         0
+    Refused for want of a room         0         0
+    Moves before arrival               0         0
+    Room nights sold                   0         0
+
+    """
+  with_tool(() => {
+    expect run_command("compare -", input: input) == CommandResult { stdout: expected }
+  })
+}
+
+test "the lines that both desks refuse come after the disagreements" with scenarios {
+  input = """
+    open 2027-01-04
+    rooms single 101
+    rooms double 201
+    upgrades single double
+    book Ames single 2027-01-04 2
+    extend Amse 1
+    book Berg single 2027-01-04 1
+    book Costa single 2027-01-04 1
+    checkin Ames
+    checkin Berg
+    close
+    checkin Berg
+    """
+  expected = """
+    The desks first part ways at line 7, Mon 2027-01-04: book Berg single 2027-01-04 1
+      Old desk: refused, as it clashes with a booking or a repair
+      New desk: room 201 (upgrade)
+
+    Old desk
+    2027-01     Mon 4    Tue 5    Wed 6    Thu 7    Fri 8    Sat 9    Sun 10
+    101 single  -Ames------------ .        .        .        .        .
+    201 double  .        .        .        .        .        .        .
+                ^^^^^^^^
+
+    New desk
+    2027-01     Mon 4    Tue 5    Wed 6    Thu 7    Fri 8    Sat 9    Sun 10
+    101 single  -Ames------------ .        .        .        .        .
+    201 double  -+Berg-- .        .        .        .        .        .
+                ^^^^^^^^
+
+    Key: -expected-  =checked in=  ~left~  #repair#  . empty  < > goes on  + upgraded  ^ differs
+
+    Later disagreements:
+    line 10, Mon 2027-01-04: checkin Berg
+      Old desk: refused, as there's no open booking in that name
+      New desk: room 201 (upgrade)
+
+    Refused at both desks:
+    line 6, Mon 2027-01-04: extend Amse 1
+      Old desk: refused, as there's no open booking in that name
+      New desk: refused, as there's no open booking in that name
+    line 8, Mon 2027-01-04: book Costa single 2027-01-04 1
+      Old desk: refused, as it clashes with a booking or a repair
+      New desk: refused, as it clashes with a booking or a repair
+    line 12, Tue 2027-01-05: checkin Berg
+      Old desk: refused, as there's no open booking in that name
+      New desk: refused, as the guest has already checked in
+
+    Night           Sold, old  Sold, new  Gaps, old  Gaps, new
+    Mon 2027-01-04          1          2          0          0
+
+    Totals                      Old desk  New desk
+    Bookings taken                     1         2
+    Extensions granted                 0         0
+    Repairs scheduled                  0         0
+    Refused for want of a room         2         1
+    Moves before arrival               0         0
+    Room nights sold                   1         2
+    Upgraded nights                    0         1
+
+    """
+  with_tool(() => {
+    expect run_command("compare -", input: input) == CommandResult { stdout: expected }
+  })
+}
+
+test "compare gives each desk's own words for a line that both refuse" with scenarios {
+  input = """
+    open 2027-01-04
+    rooms double 201 202
+    book Ames double 2027-01-04 1
+    book Berg double 2027-01-04 1
+    checkin Ames
+    checkin Berg
+    close
+    departures
+    book Costa double 2027-01-05 1
+    book Diaz double 2027-01-06 1
+    book Eze double 2027-01-06 1
+    cancel Diaz
+    walkin Wolf double 2
+    """
+  expected = """
+    The desks never part ways.
+
+    Refused at both desks:
+    line 13, Tue 2027-01-05: walkin Wolf double 2
+      Old desk: refused, as it clashes with a booking or a repair
+      New desk: refused, as the room hasn't been cleaned
+
+    Night           Sold, old  Sold, new  Gaps, old  Gaps, new
+    Mon 2027-01-04          2          2          0          0
+
+    Totals                      Old desk  New desk
+    Bookings taken                     5         5
+    Extensions granted                 0         0
+    Repairs scheduled                  0         0
+    Refused for want of a room         1         0
+    Moves before arrival               0         0
+    Room nights sold                   2         2
+
+    """
+  with_tool(() => {
+    expect run_command("compare -", input: input) == CommandResult { stdout: expected }
   })
 }
