@@ -311,7 +311,7 @@ fn column(output: Str, heading: Str, from_right: Size) -> List<Int> {
     )
 }
 
-test "compare's figures and disagreements match each desk's own answers" (seed: u32) {
+test "compare's figures match each desk's own answers" (seed: u32) {
   week = random_script(seed)
   output = text(comparison.compare(week), week.opening.day_number())
   legacy = answers(week, :legacy)
@@ -322,16 +322,28 @@ test "compare's figures and disagreements match each desk's own answers" (seed: 
   expect column(output, "Night", 0) == gaps_after_closes(week, :reshuffling)
   expect column(output, "Totals", 1) == model_totals(legacy)
   expect column(output, "Totals", 0) == model_totals(new)
+}
 
-  var today = week.opening.day_number()
+test "compare shows each line that either desk refuses, and lists those that both do" (seed: u32) {
+  week = random_script(seed)
+  output = text(comparison.compare(week), week.opening.day_number())
+  legacy = answers(week, :legacy)
+  new = answers(week, :reshuffling)
+  var today = week.opening.day_number(), at_both = ""
   for at, step in week.steps {
     old_answer = legacy[at].trim_prefix("{step.text}: ")
     new_answer = new[at].trim_prefix("{step.text}: ")
-    if old_answer.starts_with("refused") != new_answer.starts_with("refused") {
-      heading = "line {step.line}, {chart.day_label(today)}: {step.text}"
-      expect output.count("{heading}\n  Old desk: {old_answer}\n  New desk: {new_answer}\n") == 1
-    }
-
+    heading = "line {step.line}, {chart.day_label(today)}: {step.text}"
+    shown = "{heading}\n  Old desk: {old_answer}\n  New desk: {new_answer}\n"
+    refusals = [old_answer, new_answer].count(answer => answer.starts_with("refused"))
+    if refusals > 0 { expect output.count(shown) == 1 }
+    if refusals == 2 { at_both.add(shown) }
     if step.operation == :close { today += 1 }
+  }
+
+  if at_both.is_empty() {
+    expect not output.contains("Refused at both desks")
+  } else {
+    expect output.contains("\n\nRefused at both desks:\n{at_both}\nNight  ")
   }
 }
