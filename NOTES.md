@@ -16,7 +16,8 @@ would break a rule that must always hold, so it keeps the rule. Is that what's w
 5. Nobody is told that there's no room when moving guests who haven't arrived, among the kinds that
    they're allowed, would make room.
 6. Both desks get the same operations, and `compare` names the first line after which their racks
-   differ. A line that both refuse is never a parting, whatever their words.
+   differ. A line that both refuse is never a parting, whatever their words. `compare` shows every
+   line that either desk refuses.
 7. Nobody is checked in to a room that's dirty, or that the last guest hasn't left.
 8. The new desk never tells a guest that their room isn't ready when moving guests who haven't arrived,
    among the kinds that they're allowed, would give them a ready room for their whole stay.

@@ -37,7 +37,9 @@ Building needs Stet, Python 3.11 or later and a C compiler. Keep main.foreign be
     tmp/main run --old examples/week.txt    # the old desk's
 
 `compare` charts both racks where they first differ, and again where one desk first refuses what the
-other grants, if that's later. It ends with the week's figures. Here's part of its output:
+other grants, if that's later. It lists the later disagreements, and then under "Refused at both desks"
+every line that both refuse, such as a typing slip. It ends with the week's figures. Here's part of
+its output:
 
     The desks first part ways at line 28, Tue 2027-01-05: extend Ames 2
       Old desk: refused, as it clashes with a booking or a repair
@@ -146,7 +148,8 @@ its rack ends up exactly as planned.
 - A search that gives up is printed and counted as that, and not as a full hotel.
 - Without repairs, as few gaps are left as possible. With them, moving any one guest wouldn't
   leave fewer, and nor would trading the guests after a gap with a room that's vacated that day.
-- Both desks get the same operations, and where they first part ways is found.
+- Both desks get the same operations, the first line after which their racks differ is found, and
+  every line that either refuses is shown.
 - On random scripts, the charts, their marks and the choice of weeks match the two racks, the charts
   for a refusal show the first night that was asked for, and the figures match each desk's answers.
 - The Python module, reading scripts, the exit codes, and that a booking takes the first free room.

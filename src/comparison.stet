@@ -35,6 +35,7 @@ pub data Comparison {
   parting: Scene? = none,
   first_disagreement: Scene? = none,
   disagreements: List<Exchange> = [],
+  refused_at_both: List<Exchange> = [],
   tallies: Both<Tally> = Both { legacy: Tally {}, new: Tally {} },
 }
 
@@ -59,6 +60,8 @@ pub fn compare(script: Script) -> Comparison {
       }
 
       comparison.disagreements.push(exchange)
+    } else if is_refusal(outcomes.new.reply) {
+      comparison.refused_at_both.push(exchange)
     }
   }
 

@@ -217,8 +217,14 @@ test "compare doesn't count a search that gave up as a full hotel" with scenario
   set_time_limit(120s)
   with_tool(() => {
     output = run_command("compare -", input: maze(8, "checkin Zed")).stdout
-    expect output.starts_with("The desks never part ways.\n")
-    expect output.ends_with("""
+    expect output == """
+      The desks never part ways.
+
+      Refused at both desks:
+      line 24, Fri 2027-01-01: book Cy twin 2027-01-23 2
+        Old desk: refused, as it clashes with a booking or a repair
+        New desk: refused, as the search for a reshuffle gave up
+
       Totals                         Old desk  New desk
       Bookings taken                       11        11
       Extensions granted                    0         0
@@ -228,7 +234,7 @@ test "compare doesn't count a search that gave up as a full hotel" with scenario
       Moves before arrival                  0         0
       Room nights sold                      0         0
 
-      """)
+      """
   })
 }
 
@@ -582,7 +588,14 @@ test "compare counts a check-in whose search gave up" with scenarios {
   set_time_limit(120s)
   with_tool(() => {
     output = run_command("compare -", input: maze_at_check_in(8)).stdout
-    expect output.starts_with("The desks never part ways.\n")
+    expect output.starts_with("""
+      The desks never part ways.
+
+      Refused at both desks:
+      line 35, Fri 2027-01-01: checkin Zed
+        Old desk: refused, as the room hasn't been cleaned
+        New desk: refused, as the search for a reshuffle gave up
+      """)
     expect output.contains("""
       Refused for want of a room            0         0
       Refused as the search gave up         0         1
@@ -1208,7 +1221,14 @@ test "compare counts each desk's own reason for a walk-in whom both refuse" with
       cancel Z
       walkin C twin 2
       """)
-    expect output.starts_with("The desks never part ways.\n")
+    expect output.starts_with("""
+      The desks never part ways.
+
+      Refused at both desks:
+      line 11, Mon 2027-01-04: walkin C twin 2
+        Old desk: refused, as it clashes with a booking or a repair
+        New desk: refused, as the room hasn't been cleaned
+      """)
     expect output.contains("""
       Bookings taken                     5         5
       Extensions granted                 0         0

@@ -16,6 +16,7 @@ pub fn text(comparison: Comparison, opening: Night) -> Text {
     sections.push("The desks never part ways.\n")
   }
 
+  sections.append(listing("Refused at both desks", comparison.refused_at_both))
   if not comparison.tallies.new.nights.is_empty() { sections.push(nightly(comparison.tallies)) }
   sections.push(totals(comparison.tallies, comparison.ranking))
   sections.join("\n")
@@ -30,9 +31,13 @@ fn disagreements(comparison: Comparison, parting: Scene, opening: Night) -> List
     sections.push("One first refuses what the other grants at {show_scene(first, opening)}")
   }
 
-  later = comparison.disagreements[1..].map(exchange => show_exchange(exchange))
-  if not later.is_empty() { sections.push("Later disagreements:\n{later.join("")}") }
-  sections
+  sections + listing("Later disagreements", comparison.disagreements[1..])
+}
+
+// Returns one section, or none if there's nothing to list.
+fn listing(heading: Str, exchanges: [Exchange]) -> List<Text> {
+  if exchanges.is_empty() { return [] }
+  ["{heading}:\n{exchanges.map(exchange => show_exchange(exchange)).join("")}"]
 }
 
 fn show_exchange(exchange: Exchange) -> Text {
