@@ -1,0 +1,59 @@
+#!/usr/bin/env python3
+"""Runs the built program, $PROGRAM, on oversold hotels with repairs, where searching is hardest."""
+import os
+import random
+import subprocess
+import time
+from datetime import date, timedelta
+
+OPENING = date(2027, 1, 4)
+
+
+def day(number):
+    return OPENING + timedelta(number)
+
+
+def rooms(kind, first, count):
+    return f"rooms {kind} " + " ".join(str(first + at) for at in range(count))
+
+
+def two_kinds(seed, repairs=6):
+    """24 rooms with upgrades, and stays of up to a fortnight."""
+    rng = random.Random(seed)
+    lines = [rooms("single", 101, 12), rooms("double", 113, 12), "upgrades single double"]
+    for _ in range(repairs):
+        lines.append(f"repair {101 + rng.randrange(24)} {day(rng.randrange(60))} {rng.randint(1, 2)}")
+    for guest in range(1, 180):
+        start, kind = day(rng.randrange(60)), rng.choice(["single", "double", "single"])
+        lines.append(f"book g{guest} {kind} {start} {rng.randint(1, 14)}")
+    return lines
+
+
+def long_stays(seed, repairs=8):
+    """30 rooms of one kind, and stays of up to a month."""
+    rng = random.Random(seed)
+    lines = [rooms("single", 101, 30)]
+    for _ in range(repairs):
+        lines.append(f"repair {101 + rng.randrange(30)} {day(rng.randrange(60))} {rng.randint(1, 2)}")
+    for guest in range(135):
+        rng.random()
+        lines.append(f"book g{guest} single {day(rng.randrange(60))} {rng.randint(1, 30)}")
+    return lines
+
+
+def answers(lines):
+    """Returns the new desk's answer to each line."""
+    began = time.monotonic()
+    script = "\n".join([f"open {OPENING}", *lines])
+    command = [os.environ["PROGRAM"], "run", "-"]
+    output = subprocess.run(command, input=script, stdout=subprocess.PIPE, text=True, check=True).stdout
+    print(f"{len(lines) + 1} lines: {time.monotonic() - began:.1f} s")
+    return dict(line.strip().split(": ", 1) for line in output.splitlines() if line.startswith("  "))
+
+
+for lines, booking in [
+    (two_kinds(146), "book g179 single 2027-01-05 12"),
+    (long_stays(26), "book g134 single 2027-02-10 13"),
+]:
+    answer = answers(lines)[booking]
+    assert answer.startswith("room "), (booking, answer)
