@@ -1,6 +1,7 @@
 import random
 import ./model
 import ./rack { Room }
+import ./ranking { Ranking }
 import ./sketch { drawn, rack_of, three_kinds }
 
 fn after(rows: [Str], request: Request) -> Text {
@@ -427,4 +428,35 @@ test "some random walk-ins are spared an upgrade" {
   }
 
   expect spared >= 10
+}
+
+// Packs 24 rooms for two months with long stays and repairs, and then books those guests afresh in
+// a random order. So there's always room, though the desk has to find out where.
+fn rebook_full_hotel(seed: u32, ranking: Ranking) {
+  kinds: List<Text> = if ranking.kinds.is_empty() { ["twin"] } else { ranking.kinds }
+  rooms = List.filled_by(24, at => Room { number: "", kind: kinds[at % kinds.size] })
+  var rng = random.new(seed), repairs = List<Slip>(), bookings = List<Request>()
+  for room in 0..rooms.size {
+    var start = rng.below(4)
+    while start < 60 {
+      if rng.chance(0.4) {
+        kind = rooms[room].kind
+        repairs.push(Slip { guest: "", kind, room, start, end: start + 1, status: :repair })
+        start += 1
+      }
+
+      end = start + 1 + rng.below(14)
+      bookings.push(:book("", kinds[rng.below(room % kinds.size + 1)], start, end))
+      start = end + rng.below(2)
+    }
+  }
+
+  rng.shuffle(edit bookings)
+  var rack = Rack.of(rooms, repairs, ranking) else panic("each repair starts after the one before")
+  for booking in bookings { expect place(edit rack, booking) == :placed }
+}
+
+test "in a large hotel with repairs, every guest who's known to fit is given a room" {
+  set_time_limit(120s)
+  rebook_full_hotel(u32(each(0..10)), each(Ranking {}, three_kinds))
 }
