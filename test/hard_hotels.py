@@ -3,10 +3,10 @@
 import os
 import random
 import subprocess
-import time
 from datetime import date, timedelta
 
 OPENING = date(2027, 1, 4)
+MAX_SECONDS = 25  # Each script takes under five, and this leaves room for a slow machine.
 
 
 def day(number):
@@ -41,19 +41,35 @@ def long_stays(seed, repairs=8):
     return lines
 
 
+def rota(seed):
+    """20 rooms with upgrades, each out of use one night a fortnight, and 90 days' bookings."""
+    rng = random.Random(seed)
+    lines = [rooms("single", 101, 10), rooms("double", 111, 10), "upgrades single double"]
+    for room in range(20):
+        lines += [f"repair {101 + room} {day(night)} 1" for night in range(room % 14, 90, 14)]
+    for guest in range(360):
+        start, kind = day(rng.randrange(90)), "single" if rng.random() < 0.63 else "double"
+        lines.append(f"book g{guest} {kind} {start} {rng.randint(1, 10)}")
+    return lines
+
+
 def answers(lines):
-    """Returns the new desk's answer to each line."""
-    began = time.monotonic()
+    """Returns the new desk's answer to each line, and checks that it's quick and never gives up."""
+    began = os.times().children_user
     script = "\n".join([f"open {OPENING}", *lines])
     command = [os.environ["PROGRAM"], "run", "-"]
     output = subprocess.run(command, input=script, stdout=subprocess.PIPE, text=True, check=True).stdout
-    print(f"{len(lines) + 1} lines: {time.monotonic() - began:.1f} s")
+    seconds, given_up = os.times().children_user - began, output.count("gave up")
+    summary = f"{len(lines) + 1} lines took {seconds:.1f} s, and the search gave up on {given_up}"
+    print(summary)
+    assert seconds < MAX_SECONDS and given_up == 0, summary
     return dict(line.strip().split(": ", 1) for line in output.splitlines() if line.startswith("  "))
 
 
 for lines, booking in [
     (two_kinds(146), "book g179 single 2027-01-05 12"),
     (long_stays(26), "book g134 single 2027-02-10 13"),
+    (rota(3), "book g208 double 2027-02-12 9"),
 ]:
     answer = answers(lines)[booking]
     assert answer.startswith("room "), (booking, answer)
