@@ -53,6 +53,29 @@ def rota(seed):
     return lines
 
 
+def worked_rota(seed):
+    """A rota of any size, ranking and period, that's booked ahead and then worked for a week."""
+    rng = random.Random(seed)
+    kinds, period = [f"k{rank}" for rank in range(rng.randint(2, 4))], rng.randint(10, 21)
+    count = rng.randint(16, 28) // len(kinds) * len(kinds)
+    lines = [f"rooms {kinds[room % len(kinds)]} {room}" for room in range(count)]
+    lines.append(f"upgrades {' '.join(kinds)}")
+    for room in range(count):
+        lines += [f"repair {room} {day(night)} 1" for night in range(room % period, 45, period)]
+
+    def kind():
+        return min(rng.choices(kinds, k=2))
+
+    starts = [rng.randrange(45) for _ in range(10 * count)]
+    lines += [f"book g{at} {kind()} {day(start)} {rng.randint(1, 10)}" for at, start in enumerate(starts)]
+    for today in range(7):
+        lines += ["departures"] + [f"clean {room}" for room in rng.sample(range(count), count // 2)]
+        for guest in (at for at, start in enumerate(starts) if start == today):
+            lines += [f"checkin g{guest}", f"extend g{guest} 1"]
+        lines += [f"walkin w{today} {kind()} {rng.randint(1, 5)}", "close"]
+    return lines
+
+
 def answers(lines):
     """Returns the new desk's answer to each line, and checks that it's quick and never gives up."""
     began = os.times().children_user
@@ -73,3 +96,7 @@ for lines, booking in [
 ]:
     answer = answers(lines)[booking]
     assert answer.startswith("room "), (booking, answer)
+
+for seed in range(4):
+    for lines in [worked_rota(seed), rota(10 + seed), two_kinds(seed, 24), long_stays(seed, 30)]:
+        answers(lines)
