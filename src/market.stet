@@ -51,10 +51,7 @@ pub fn Market.new(rack: Rack, slips: [Slip], arrival: Arrival?) -> Market {
 
 // A room whose pinned slips clash has none.
 fn openings_in(rooms: [Size], slips: [Slip]) -> List<Opening> {
-  rooms.flat_map(room => {
-    pinned = slips.filter(slip => slip.room == room and slip.status != :expected)
-    search.openings_between(room, pinned) else []
-  })
+  rooms.flat_map(room => search.openings_in([room], slips) else [])
 }
 
 pub fn Market.size(self) -> Int { @lots.size + @offers.map((_, offers) => offers.size).sum() }

@@ -49,42 +49,59 @@ pub fn find_rooms(
   // Anyone may be put back where they started, so the guest at the desk starts in a ready room.
   require if arrival is some(guest) { guest.ready.has(slips[guest.slip].room) }
 
-  var openings = List<Opening>(), movable = List<Size>()
-  for room in rooms {
-    pinned = slips.filter(slip => slip.room == room and slip.status != :expected)
-    openings.append(try openings_between(room, pinned))
-  }
-
-  for at, slip in slips {
-    if slip.status == :expected and rooms.has(slip.room) { movable.push(at) }
-  }
-
-  // Only the first stay can be choosy about its room. The guest at the desk is due today, and the
-  // close has released anyone who was due before that.
-  movable.sort_by(at => (slips[at].start, at != arrival?.slip))
-  if arrival is some(guest) and movable.first() != guest.slip {
-    panic("the guest at the desk isn't the first who's due")
-  }
-
   var moved = copy slips
-  for index, room in try solve(openings, movable.map(at => slips[at]), arrival, patience) {
-    moved[movable[index]].room = room
-  }
-
+  openings = try openings_in(rooms, slips)
+  if not fill(openings, expected_in(rooms, slips), arrival, patience, edit moved) { return none }
   undo_needless_moves(slips, edit moved)
   moved.map(slip => slip.room)
 }
 
-// Returns none if the pinned slips clash with each other.
-pub fn openings_between(room: Size, pinned: [Slip]) -> List<Opening>? {
-  var openings = List<Opening>(), start = Int.min_value()
-  for slip in pinned.sorted_by(slip => slip.start) {
-    if slip.start < start { return none }
-    openings.push(Opening { room, start, end: slip.start })
-    start = slip.end
+fn expected_in(rooms: [Size], slips: [Slip]) -> List<Size> {
+  var found = List<Size>()
+  for at, slip in slips {
+    if slip.status == :expected and rooms.has(slip.room) { found.push(at) }
   }
 
-  openings + [Opening { room, start, end: Int.max_value() }]
+  found
+}
+
+// Returns none if the slips that can't move clash with each other.
+pub fn openings_in(rooms: [Size], slips: [Slip]) -> List<Opening>? {
+  var openings = List<Opening>()
+  for room in rooms {
+    var start = Int.min_value()
+    pinned = slips.filter(slip => slip.room == room and slip.status != :expected)
+    for slip in pinned.sorted_by(slip => slip.start) {
+      if slip.start < start { return none }
+      openings.push(Opening { room, start, end: slip.start })
+      start = slip.end
+    }
+
+    openings.push(Opening { room, start, end: Int.max_value() })
+  }
+
+  openings
+}
+
+// Moves the slips at the positions `movable` into the openings. Returns false if they don't fit.
+pub fn fill(
+  openings: [Opening],
+  movable: [Size],
+  arrival: Arrival?,
+  patience: Int,
+  edit slips: List<Slip>,
+) -> Bool {
+  // Only the first stay can be choosy about its room. The guest at the desk is due today, and the
+  // close has released anyone who was due before that.
+  order = movable.sorted_by(at => (slips[at].start, at != arrival?.slip))
+  first_guest = if arrival is some(guest) and movable.has(guest.slip) { arrival } else { none }
+  if first_guest is some(guest) and order.first() != guest.slip {
+    panic("the guest at the desk isn't the first who's due")
+  }
+
+  rooms = solve(openings, order.map(at => slips[at]), first_guest, patience) else return false
+  for index, room in rooms { slips[order[index]].room = room }
+  true
 }
 
 // The search's place at one stay: the openings that it found, and which it has yet to try.
