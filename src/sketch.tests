@@ -2,6 +2,7 @@
 // night 0. A run of a small letter is an expected guest, a run of a capital is a guest who has
 // checked in, # is a repair and a dot is empty. The rooms are all twins.
 import random
+import ./pricing { Guest }
 import ./rack { Rack, Room, Slip, Status }
 import ./ranking { Ranking }
 
@@ -81,4 +82,16 @@ pub fn ranked_clash(edit rng: random.Rng, room_count: Size, nights: Int) -> (Rac
 
   rack = Rack.of(rooms, slips, three_kinds) else panic("each slip starts after the one before")
   (rack, slips + [wish])
+}
+
+// The rooms of each rank, and the guests who may move, as the market takes them.
+pub fn for_sale(rack: Rack, wanted: [Slip]) -> (List<List<Size>>, List<Guest>) {
+  var guests = List<Guest>()
+  for slip, stay in wanted {
+    if stay.status != :expected { continue }
+    held = rack.ranking.rank(rack.kind_held(slip, stay.kind))
+    guests.push(Guest { slip, booked: rack.ranking.rank(stay.kind), held })
+  }
+
+  (rack.ranking.kinds.map(kind => rack.rooms_of_kind(kind)), guests)
 }
