@@ -14,6 +14,7 @@ pub type Status = expected | in_house | departed | repair
 pub data Slip { guest: Text, kind: Text, room: Size, start: Night, end: Night, status: Status }
   where start < end
 
+pub fn Slip.nights(self) -> Int { @end - @start }
 pub fn Slip.covers(self, night: Int) -> Bool { @start <= night < @end }
 pub fn Slip.overlaps(self, other: Slip) -> Bool { @start < other.end and other.start < @end }
 pub fn Slip.clashes(self, other: Slip) -> Bool { @room == other.room and @overlaps(other) }

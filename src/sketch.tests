@@ -95,3 +95,9 @@ pub fn for_sale(rack: Rack, wanted: [Slip]) -> (List<List<Size>>, List<Guest>) {
 
   (rack.ranking.kinds.map(kind => rack.rooms_of_kind(kind)), guests)
 }
+
+pub fn rack_after(rack: Rack, wanted: [Slip], way: [Size]) -> Rack {
+  slips = List.filled_by(wanted.size, at => Slip { ..wanted[at], room: way[at] })
+  for at, slip in wanted { expect slip.status == :expected or way[at] == slip.room }
+  Rack.of(rack.rooms, slips, rack.ranking) else panic("that way has a clash or a wrong kind")
+}

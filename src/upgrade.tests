@@ -2,13 +2,7 @@ import random
 import ./model
 import ./rack { Room }
 import ./ranking { Ranking }
-import ./sketch { ranked_clash }
-
-fn rack_after(rack: Rack, wanted: [Slip], way: [Size]) -> Rack {
-  slips = List.filled_by(wanted.size, at => Slip { ..wanted[at], room: way[at] })
-  for at, slip in wanted { expect slip.status == :expected or way[at] == slip.room }
-  Rack.of(rack.rooms, slips, rack.ranking) else panic("that way has a clash or a wrong kind")
-}
+import ./sketch { rack_after, ranked_clash }
 
 fn steps_taken(rack: Rack, wanted: [Slip], way: [Size]) -> Int {
   model.cost_of(rack, rack_after(rack, wanted, way).slips).0
