@@ -63,7 +63,7 @@ pub fn place(edit rack: Rack, request: Request) -> Verdict {
   // solution to the very problem that it was given.
   claim every other: Rack {
     if result == :no_room and is_way(old rack, request, other) {
-      (last search.find_rooms(rooms, slips, arrival, _) returned none
+      (last search.find_rooms(rooms, slips, arrival) returned none
           and search.is_solution(rooms, slips, arrival, other.slips))
         or (last upgrade.find_rooms(before, wanted, guest, max_steps, _) returned none
           and max_steps is none

@@ -1,4 +1,6 @@
 // These tests run the real main, and the real Python, on a simulated machine.
+import random
+import time
 import server/scenarios { CommandResult, run_command }
 import ./desk { Desks, View }
 import ./rack { Slip }
@@ -151,11 +153,10 @@ test "a difference that's far off and years long takes just two weeks to show" w
   })
 }
 
-// A script that's hard for the search. Its last line, for Cy, can be granted only if Zed leaves
-// room 2. The search places Zed first, and sees its mistake last, so in between it tries the
-// `decoys` in every order. Each has a different length, and a room with a different repair. Seven
-// of them stay within the limit on dead ends, and eight go past it. Once Zed has checked in,
-// there's no way for the shortcut to find either.
+// A script that's hard for the quick search. Its last line, for Cy, can be granted only if Zed
+// leaves room 2. The search places Zed first, and sees its mistake last, so in between it tries the
+// `decoys` in every order. Each has a different length, and a room with a different repair. So
+// it's left to the auction. Once Zed has checked in, there's no way.
 fn maze(decoys: Int, before_last: Str = "") -> Text {
   var rooms = "1 2", repairs = "", bookings = ""
   for decoy in 1..=decoys {
@@ -186,8 +187,10 @@ test "a long search that ends in time tells a way from a full hotel" with scenar
   set_time_limit(120s)
   with_tool(() => {
     expect answer_to_cy(maze(7)).starts_with("room 2; moved Ann from 1 to 2, Zed from 2 to 1, ")
-    expect answer_to_cy(maze(7, "checkin Zed"))
-      == "refused, as it clashes with a booking or a repair"
+    for decoys in [7, 8] {
+      expect answer_to_cy(maze(decoys, "checkin Zed"))
+        == "refused, as it clashes with a booking or a repair"
+    }
   })
 }
 
@@ -199,16 +202,57 @@ test "a booking that needs just four moves is granted, however hard the search" 
   })
 }
 
+// A script that's too hard for any search here. Its 40 rooms are full from the end of one repair to
+// the start of another, and no two repairs end or start together. On each night between, two rooms
+// change guests, so those could trade. Zed is due today in room 1, which is dirty, and only room 2
+// is empty tonight. To put a guest there, some of the trades have to undo that by the end.
+fn tangle(last_lines: Str) -> Text {
+  var rng = random.new(4), numbers = "", repairs = ""
+  var starts = List.filled_by(40, room => if room == 0 { 40 } else { room })
+  var stays: List<(Int, Int, Int)> = []
+  for night in 41..=180 {
+    first = rng.below(40)
+    for room in [first, (first + 2 + rng.below(37)) % 40] {
+      stays.push((starts[room], room, night))
+      starts[room] = night
+    }
+  }
+
+  for room in 0..40 {
+    numbers.add(" {room + 1}")
+    stays.push((starts[room], room, 181 + room))
+    repairs.add("repair {room + 1} {after_opening(181 + room)} 40\n")
+    if room > 1 { repairs.add("repair {room + 1} 2027-01-01 {room}\n") }
+  }
+
+  var bookings = ""
+  for at, (start, _, end) in stays.sorted() {
+    bookings.add("book g{at} twin {after_opening(start)} {end - start}\n")
+  }
+
+  """
+    open 2027-01-01
+    rooms twin{numbers}
+    {repairs}walkin Di twin 1
+    checkout Di
+    book Zed twin 2027-01-01 40
+    {bookings}{last_lines}
+    """
+}
+
+fn after_opening(nights: Int) -> time.Date { time.Date.from_day_number(20_819 + nights) }
+
+const cy_for_zed = "cancel Zed\nrepair 1 2027-01-01 1\nbook Cy twin 2027-01-01 40"
+
 test "a search that gives up says so, and moves nobody" with scenarios {
   set_time_limit(120s)
   with_tool(() => {
     // The old desk refuses Cy too, so all else is the same, down to the chart.
-    hopeless = maze(8, "checkin Zed")
-    legacy = run_command("run --old -", input: hopeless).stdout
-    full = "  book Cy twin 2027-01-23 2: refused, as it clashes with a booking or a repair\n"
-    gave_up = "  book Cy twin 2027-01-23 2: refused, as the search for a reshuffle gave up\n"
+    legacy = run_command("run --old -", input: tangle(cy_for_zed)).stdout
+    full = "  book Cy twin 2027-01-01 40: refused, as it clashes with a booking or a repair\n"
+    gave_up = "  book Cy twin 2027-01-01 40: refused, as the search for a reshuffle gave up\n"
     expect legacy.contains(full)
-    expect run_command("run -", input: hopeless)
+    expect run_command("run -", input: tangle(cy_for_zed))
       == CommandResult { stdout: legacy.replace(full, gave_up) }
   })
 }
@@ -216,19 +260,18 @@ test "a search that gives up says so, and moves nobody" with scenarios {
 test "compare doesn't count a search that gave up as a full hotel" with scenarios {
   set_time_limit(120s)
   with_tool(() => {
-    output = run_command("compare -", input: maze(8, "checkin Zed")).stdout
-    expect output == """
+    expect run_command("compare -", input: tangle(cy_for_zed)).stdout == """
       The desks never part ways.
 
       Refused at both desks:
-      line 24, Fri 2027-01-01: book Cy twin 2027-01-23 2
+      line 406, Fri 2027-01-01: book Cy twin 2027-01-01 40
         Old desk: refused, as it clashes with a booking or a repair
         New desk: refused, as the search for a reshuffle gave up
 
       Totals                         Old desk  New desk
-      Bookings taken                       11        11
+      Bookings taken                      322       322
       Extensions granted                    0         0
-      Repairs scheduled                     9         9
+      Repairs scheduled                    79        79
       Refused for want of a room            1         0
       Refused as the search gave up         0         1
       Moves before arrival                  0         0
@@ -575,11 +618,11 @@ test "a check-in only blames the room if the search ends, and moves nobody" with
   with_tool(() => {
     dirty = "  checkin Zed: refused, as the room hasn't been cleaned\n"
     gave_up = "  checkin Zed: refused, as the search for a reshuffle gave up\n"
-    expect run_command("run -", input: maze_at_check_in(7)).stdout.contains(dirty)
+    expect run_command("run -", input: maze_at_check_in(8)).stdout.contains(dirty)
 
-    legacy = run_command("run --old -", input: maze_at_check_in(8)).stdout
+    legacy = run_command("run --old -", input: tangle("checkin Zed")).stdout
     expect legacy.contains(dirty)
-    expect run_command("run -", input: maze_at_check_in(8))
+    expect run_command("run -", input: tangle("checkin Zed"))
       == CommandResult { stdout: legacy.replace(dirty, gave_up) }
   })
 }
@@ -587,12 +630,12 @@ test "a check-in only blames the room if the search ends, and moves nobody" with
 test "compare counts a check-in whose search gave up" with scenarios {
   set_time_limit(120s)
   with_tool(() => {
-    output = run_command("compare -", input: maze_at_check_in(8)).stdout
+    output = run_command("compare -", input: tangle("checkin Zed")).stdout
     expect output.starts_with("""
       The desks never part ways.
 
       Refused at both desks:
-      line 35, Fri 2027-01-01: checkin Zed
+      line 404, Fri 2027-01-01: checkin Zed
         Old desk: refused, as the room hasn't been cleaned
         New desk: refused, as the search for a reshuffle gave up
       """)
@@ -890,18 +933,19 @@ test "compare counts upgraded nights even if there were none, and not for a no-s
   })
 }
 
-// The maze, with a suite that stands empty.
+// Adds a suite that stands empty to the maze or the tangle.
 fn with_spare_suite(script: Str) -> Text {
-  script.replace("repair 3 ", "rooms suite 99\nupgrades twin suite\nrepair 3 ")
+  (header, rest) = script.cut_text("\nrepair ")
+  "{header}\nrooms suite 99\nupgrades twin suite\nrepair {rest else panic("both have repairs")}"
 }
 
 test "a free suite is only given once it's known that no twin can be" with scenarios {
   set_time_limit(120s)
   with_tool(() => {
-    expect answer_to_cy(with_spare_suite(maze(7, "checkin Zed"))) == "room 99 (upgrade)"
+    expect answer_to_cy(with_spare_suite(maze(8, "checkin Zed"))) == "room 99 (upgrade)"
     expect answer_to_cy(with_spare_suite(maze(8))).starts_with("room 2; moved Ann from 1 to 2, ")
-    expect answer_to_cy(with_spare_suite(maze(8, "checkin Zed")))
-      == "refused, as the search for a reshuffle gave up"
+    expect run_command("run -", input: with_spare_suite(tangle(cy_for_zed))).stdout
+      .contains("  book Cy twin 2027-01-01 40: refused, as the search for a reshuffle gave up\n")
   })
 }
 
@@ -1268,10 +1312,10 @@ test "a walk-in isn't upgraded if another guest's going down would free a ready 
 
 test "a walk-in whose check-in gives up says so, and leaves no booking" with scenarios {
   set_time_limit(120s)
-  input = maze_at_check_in(8).replace("checkin Zed", "cancel Zed\nwalkin Zed twin 19\ncancel Zed")
+  input = tangle("cancel Zed\nwalkin Zed twin 40\ncancel Zed")
   with_tool(() => {
     expect run_command("run -", input: input).stdout.contains("""
-        walkin Zed twin 19: refused, as the search for a reshuffle gave up
+        walkin Zed twin 40: refused, as the search for a reshuffle gave up
         cancel Zed: refused, as there's no open booking in that name
       """)
   })

@@ -2,12 +2,14 @@
 //
 // It places the guests in order of arrival, tries the least disturbing room first, and backs up at
 // a dead end. It only says no if there's no way. Without repairs in the future it never meets a
-// dead end. With them the problem is NP-complete, so it looks ahead, and may still have to give up.
+// dead end. With them the problem is NP-complete, so it looks ahead, and if it still meets many,
+// it leaves the problem to the auction.
+import ./auction
+import ./pricing { Guest }
 import ./rack { Slip }
 
-// This is about a second's work. It's a count and not a time, so that a script always ends the
-// same.
-pub const max_dead_ends = 100_000
+// A search that gets past this many seldom ends soon, and the auction is then quicker.
+pub const max_dead_ends = 200
 
 pub data GaveUp {}
 
@@ -40,7 +42,16 @@ pub spec fn is_solution(rooms: [Size], slips: [Slip], arrival: Arrival?, moved: 
 }
 
 // Returns the room of each slip in a solution, or none if there isn't one.
-pub fn find_rooms(
+pub fn find_rooms(rooms: [Size], slips: [Slip], arrival: Arrival? = none) -> List<Size>? {
+  find_quickly(rooms, slips, arrival) catch _ {
+    var looks_left = auction.max_looks
+    guests = expected_in(rooms, slips).map(slip => Guest { slip })
+    auction.find_rooms([copy rooms], slips, guests, arrival, none, edit looks_left)
+  }
+}
+
+// The same, but gives up after `patience` dead ends.
+pub fn find_quickly(
   rooms: [Size],
   slips: [Slip],
   arrival: Arrival? = none,

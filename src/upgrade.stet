@@ -2,16 +2,19 @@
 //
 // This only chooses each guest's kind, and leaves the rooms within a kind to the search. Everyone
 // keeps the kind that they hold until one is too full. Then one of its guests goes down, or goes
-// up, or has to stay, and each of those is tried in turn. It only says no if there's no way. The
-// problem is NP-complete even without repairs, so it may have to give up.
-import ./market { Market }
+// up, or has to stay, and each of those is tried in turn. That settles most requests at once. If it
+// takes long, as it may with many repairs, the auction takes over.
+import ./auction { max_looks }
+import ./pricing { Guest }
 import ./rack { Rack, Slip }
 import ./ranking { Span }
 import ./search { Arrival, GaveUp }
 
-// A look is about the work of counting one slip against one limit, so this is a second or two. It's
-// a count and not a time, so that a script always ends the same.
-const max_looks = 300_000_000
+// A search that gets past this many seldom ends soon, and the auction is then quicker.
+const max_dead_ends = 30
+
+// Nor is it worth placing more slips than this in all, just to learn why some didn't fit.
+const max_trials = 3_000
 
 // What the search looks for, steps aside: a rack with the same slips, where only expected guests
 // have moved.
@@ -70,8 +73,8 @@ type Puzzle {
   allowed: List<Span>,
   limits: List<Limit>,
   blame: List<Int>,  // each slip's nights, and as many again for each dead end that it's part of
-  market: Market,
-  looks_left: Int,
+  looks_left: Int,   // for the auction
+  trials_left: Int = max_trials,
 }
 
 fn Puzzle.new(rack: Rack, slips: [Slip], arrival: Arrival?, looks_left: Int) -> Puzzle {
@@ -85,19 +88,8 @@ fn Puzzle.new(rack: Rack, slips: [Slip], arrival: Arrival?, looks_left: Int) -> 
   }
 
   limits = nightly_limits(slips, ranked, rooms)
-  blame = slips.map(slip => Int(slip.end - slip.start))
-  Puzzle {
-    slips,
-    arrival,
-    rooms,
-    ranked,
-    held,
-    allowed,
-    limits,
-    blame,
-    market: Market.new(rack, slips, arrival),
-    looks_left,
-  }
+  blame = slips.map(slip => slip.nights())
+  Puzzle { slips, arrival, rooms, ranked, held, allowed, limits, blame, looks_left }
 }
 
 // No run of kinds holds more slips on one night than it has rooms.
@@ -117,35 +109,23 @@ fn nightly_limits(slips: [Slip], ranked: [Size], rooms: [List<Size>]) -> List<Li
   limits
 }
 
-// Making room where a kind is too full is the quicker way to find an answer. Settling the guests
-// who are most to blame for dead ends is the quicker way to see that there isn't one.
-type Tactic = make_room | settle_blame
-
-type OutOfPatience {}
-
-// An early choice that has nothing to do with the trouble doubles the work that follows. So this
-// keeps starting again with what it has learned, and with more patience.
 fn Puzzle.solve(edit self, max_steps: Int?) -> List<Size>? {
-  var patience = 30
-  loop {
-    for tactic in Tactic.all {
-      return @attempt(max_steps, tactic, patience) catch OutOfPatience(_) { continue }
-    }
-
-    if @is_oversold(copy @allowed, max_steps, 10 * patience) { return none }
-    patience += patience / 2
+  @solve_quickly(max_steps) catch _ {
+    guests = @ranked
+      .filter(at => @slips[at].status == :expected)
+      .map(slip => Guest { slip, booked: @allowed[slip].low, held: @held[slip] })
+    auction.find_rooms(@rooms, @slips, guests, @arrival, max_steps, edit @looks_left)
   }
 }
 
 // Each choice is a span for every slip, which has the kinds that it may still get.
-fn Puzzle.attempt(edit self, max_steps: Int?, tactic: Tactic, patience: Int) -> List<Size>? {
+fn Puzzle.solve_quickly(edit self, max_steps: Int?) -> List<Size>? {
   var untried: List<List<Span>> = [copy @allowed], dead_ends = 0
   loop {
     var spans = try untried.pop()
-    if not @narrow(edit spans, max_steps)
-        or (tactic == :settle_blame and @is_oversold(spans, max_steps, 8)) {
+    if not @narrow(edit spans, max_steps) {
       dead_ends += 1
-      if dead_ends > patience { fail OutOfPatience {} }
+      if dead_ends > max_dead_ends { fail GaveUp {} }
       continue
     }
 
@@ -156,18 +136,12 @@ fn Puzzle.attempt(edit self, max_steps: Int?, tactic: Tactic, patience: Int) -> 
       continue
     }
 
-    candidates = match tactic {
-      :make_room => could_leave
-      :settle_blame => @ranked.filter(at => spans[at].low < spans[at].high)
-    }
-
-    guest = candidates.max_by(at => @blame[at]) else panic("narrow found that someone could leave")
-    around = if tactic == :make_room { full } else { Span.only(kinds[guest]) }
+    guest = could_leave.max_by(at => @blame[at]) else panic("narrow found that someone could leave")
     span = spans[guest]
-    down = Span { ..span, high: around.low - 1 }
-    up = Span { ..span, low: around.high + 1 }
-    stay = Span { low: max(span.low, around.low), high: min(span.high, around.high) }
-    for part in if tactic == :make_room { [stay, up, down] } else { [up, down, stay] } {
+    down = Span { ..span, high: full.low - 1 }
+    up = Span { ..span, low: full.high + 1 }
+    stay = Span { low: max(span.low, full.low), high: min(span.high, full.high) }
+    for part in [stay, up, down] {
       spans[guest] = part
       if part.low <= part.high { untried.push(copy spans) }
     }
@@ -190,11 +164,6 @@ fn Puzzle.fullest(self, spans: [Span], kinds: [Int]) -> (Span, List<Size>)? {
   (full, could_leave)
 }
 
-fn spend(edit looks_left: Int, looks: Int) {
-  looks_left -= looks
-  if looks_left < 0 { fail GaveUp {} }
-}
-
 // Trims the kinds that would take too many steps, or that others are certain to fill. Returns false
 // if that shows there's no way.
 fn Puzzle.narrow(edit self, edit spans: List<Span>, max_steps: Int?) -> Bool {
@@ -209,11 +178,10 @@ fn Puzzle.narrow(edit self, edit spans: List<Span>, max_steps: Int?) -> Bool {
     }
 
     for limit in @limits {
-      spend(edit @looks_left, limit.slips.size)
       certain = limit.slips.count(at => limit.kinds.covers(spans[at]))
       if certain < limit.most { continue }
       if certain > limit.most {
-        for at in limit.slips { @blame[at] += @slips[at].end - @slips[at].start }
+        for at in limit.slips { @blame[at] += @slips[at].nights() }
         return false
       }
 
@@ -227,16 +195,6 @@ fn Puzzle.narrow(edit self, edit spans: List<Span>, max_steps: Int?) -> Bool {
 
     if spans == before { return true }
   }
-}
-
-fn Puzzle.is_oversold(edit self, spans: [Span], max_steps: Int?, rounds: Int) -> Bool {
-  looks = @market.size()
-  for _ in 0..rounds {
-    spend(edit @looks_left, looks)
-    if @market.is_oversold(spans, max_steps) { return true }
-  }
-
-  false
 }
 
 // Gives each slip a room of its kind. Repairs or unready rooms may prevent that though no night is
@@ -266,6 +224,8 @@ fn Puzzle.learn_from(edit self, group: [Size], kind: Int) {
     guests = crowd.filter(at => @slips[at].status == :expected)
     for batch in guests.chunks(batch_size) {
       others = crowd.filter(at => not batch.has(at))
+      @trials_left -= others.size
+      if @trials_left < 0 { fail GaveUp {} }
       found = @rooms_for(others, kind, patience: 100) catch _ { continue }
       if found is none { crowd = others }
     }
@@ -275,9 +235,8 @@ fn Puzzle.learn_from(edit self, group: [Size], kind: Int) {
 }
 
 // Returns a room of this kind for each of the group, or none if there's no way.
-fn Puzzle.rooms_for(edit self, group: [Size], kind: Int, patience: Int) -> List<Size>? {
+fn Puzzle.rooms_for(self, group: [Size], kind: Int, patience: Int) -> List<Size>? {
   rooms = @rooms[kind]
-  spend(edit @looks_left, 100 * group.size * rooms.size)
   var slips = List<Slip>(), arrival: Arrival? = none
   for at in group {
     if @arrival is some(guest) and guest.slip == at {
@@ -292,5 +251,5 @@ fn Puzzle.rooms_for(edit self, group: [Size], kind: Int, patience: Int) -> List<
     slips.push(slip)
   }
 
-  search.find_rooms(rooms, slips, arrival, patience)
+  search.find_quickly(rooms, slips, arrival, patience)
 }

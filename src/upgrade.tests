@@ -16,15 +16,10 @@ fn check_against_model(seed: u32) -> Int? {
   budgets: List<Int?> = [0, 1, 2, 3, none]
   for max_steps in budgets {
     is_enough = fewest is some(steps) and steps <= (max_steps else steps)
-
-    // So small a hotel seldom gets as far as the second tactic, so each is tried by itself.
-    for tactic in Tactic.all {
-      var puzzle = Puzzle.new(rack, wanted, none, max_looks)
-      found = puzzle.attempt(max_steps, tactic, Int.max_value())
-      expect (found is not none) == is_enough
-      if found is some(way) {
-        expect steps_taken(rack, wanted, way) <= (max_steps else Int.max_value())
-      }
+    found = find_rooms(rack, wanted, none, max_steps)
+    expect (found is not none) == is_enough
+    if found is some(way) {
+      expect steps_taken(rack, wanted, way) <= (max_steps else Int.max_value())
     }
   }
 
@@ -46,7 +41,7 @@ test "the random clashes are seen to take up to three steps, and to have no way"
   for steps in 0..=3 { expect endings.count(seen => seen == steps) >= 5 }
 }
 
-test "each tactic finds a ready room for a guest at the desk just when trying every room does" {
+test "finds a ready room for a guest at the desk just when trying every room does" {
   var rng = random.new(1), solved = 0, unsolved = 0
   for _ in 0..3000 {
     (rack, _) = ranked_clash(edit rng, 5, 7)
@@ -57,24 +52,13 @@ test "each tactic finds a ready room for a guest at the desk just when trying ev
         .first_where(room => arrival.ready.has(room))
       else continue
     fewest = model.least_cost(rack, wanted, arrival)?.0
-    for tactic in Tactic.all {
-      var puzzle = Puzzle.new(rack, wanted, arrival, max_looks)
-      found = puzzle.attempt(fewest, tactic, Int.max_value())
-      expect found.map(way => steps_taken(rack, wanted, way)) == fewest
-      if found is some(way) { expect arrival.ready.has(way[slip]) }
-    }
-
+    found = find_rooms(rack, wanted, arrival, fewest)
+    expect found.map(way => steps_taken(rack, wanted, way)) == fewest
+    if found is some(way) { expect arrival.ready.has(way[slip]) }
     if fewest is none { unsolved += 1 } else { solved += 1 }
   }
 
   expect solved > 100 and unsolved > 100
-}
-
-test "a search that runs out of looks gives up, and doesn't say no" (seed: u32) {
-  var rng = random.new(seed)
-  (rack, wanted) = ranked_clash(edit rng, 12, 14)
-  if find_rooms(rack, wanted, none, none) is none { return }
-  expect find_rooms(rack, wanted, none, none, patience: 100) fails GaveUp {}
 }
 
 // Asks twelve rooms for far more than a fortnight holds, with about ten repairs. It allows each
