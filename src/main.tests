@@ -1534,3 +1534,116 @@ test "compare gives each desk's own words for a line that both refuse" with scen
     expect run_command("compare -", input: input) == CommandResult { stdout: expected }
   })
 }
+
+test "a walk-in doesn't upgrade a guest whose room they then leave empty" with scenarios {
+  input = """
+    open 2027-01-04
+    rooms single 101
+    rooms double 201
+    rooms suite 301
+    upgrades single double suite
+    walkin Ito single 1
+    checkout Ito
+    book Ames single 2027-01-04 1
+    book Berg double 2027-01-05 1
+    walkin Diaz single 2
+    housekeeping
+    checkin Ames
+    """
+  expected = """
+    Mon 2027-01-04
+      walkin Ito single 1: room 101
+      checkout Ito: done
+      book Ames single 2027-01-04 1: room 101
+      book Berg double 2027-01-05 1: room 201
+      walkin Diaz single 2: room 301 (upgrade)
+      housekeeping: done
+      checkin Ames: room 101
+
+    2027-01     Mon 4    Tue 5    Wed 6    Thu 7    Fri 8    Sat 9    Sun 10
+    101 single  =Ames=== .        .        .        .        .        .
+    201 double  .        -Berg--- .        .        .        .        .
+    301 suite   =+Diaz=========== .        .        .        .        .
+
+    Rooms to clean: none
+    Key: -expected-  =checked in=  ~left~  #repair#  . empty  < > goes on  + upgraded
+
+    """
+  with_tool(() => {
+    expect run_command("run -", input: input) == CommandResult { stdout: expected }
+  })
+}
+
+test "a walk-in takes the fewest steps for the whole request" with scenarios {
+  input = """
+    open 2027-01-04
+    rooms single 101
+    rooms double 201
+    rooms suite 301
+    upgrades single double suite
+    walkin Ito double 1
+    checkout Ito
+    book Ames single 2027-01-06 1
+    walkin Wolf single 4
+    """
+  expected = """
+    Mon 2027-01-04
+      walkin Ito double 1: room 201
+      checkout Ito: done
+      book Ames single 2027-01-06 1: room 101
+      walkin Wolf single 4: room 101; moved Ames from 101 to 201 (upgrade)
+
+    2027-01     Mon 4    Tue 5    Wed 6    Thu 7    Fri 8    Sat 9    Sun 10
+    101 single  =Wolf============================== .        .        .
+    201 double  .        .        -+Ames-- .        .        .        .
+    301 suite   .        .        .        .        .        .        .
+
+    Rooms to clean: 201
+    Key: -expected-  =checked in=  ~left~  #repair#  . empty  < > goes on  + upgraded
+
+    """
+  with_tool(() => {
+    expect run_command("run -", input: input) == CommandResult { stdout: expected }
+  })
+}
+
+test "a walk-in makes the fewest moves for the whole request" with scenarios {
+  input = """
+    open 2027-01-04
+    rooms double 201 202 203 204
+    walkin Ito double 1
+    checkout Ito
+    book Ames double 2027-01-04 1
+    book Berg double 2027-01-07 3
+    book Costa double 2027-01-07 3
+    book Diaz double 2027-01-06 2
+    book Eze double 2027-01-05 3
+    book Fox double 2027-01-04 2
+    walkin Wolf double 3
+    """
+  expected = """
+    Mon 2027-01-04
+      walkin Ito double 1: room 201
+      checkout Ito: done
+      book Ames double 2027-01-04 1: room 201
+      book Berg double 2027-01-07 3: room 201
+      book Costa double 2027-01-07 3: room 202
+      book Diaz double 2027-01-06 2: room 203
+      book Eze double 2027-01-05 3: room 204
+      book Fox double 2027-01-04 2: room 202
+      walkin Wolf double 3: room 202; moved Fox from 202 to 203
+
+    2027-01     Mon 4    Tue 5    Wed 6    Thu 7    Fri 8    Sat 9    Sun 10
+    201 double  -Ames--- .        .        -Berg--------------------- .
+    202 double  =Wolf===================== -Costa-------------------- .
+    203 double  -Fox------------- -Diaz------------ .        .        .
+    204 double  .        -Eze---------------------- .        .        .
+
+    Rooms to clean: 201
+    Key: -expected-  =checked in=  ~left~  #repair#  . empty  < > goes on
+
+    """
+  with_tool(() => {
+    expect run_command("run -", input: input) == CommandResult { stdout: expected }
+  })
+}
