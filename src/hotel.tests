@@ -498,3 +498,58 @@ test "a desk that gives a walk-in a room but doesn't check them in is caught" {
   for _ in 0..2 { Desks.apply.answer_next(:ok(:in_room("1"))) }
   expect hotel.apply(:walk_in("A", "twin", 1)) fails Fault.ignored_plan
 }
+
+// Books a few days at five ranked rooms, some of them dirty, and then takes walk-ins. Each has to
+// cost what trying every room does. Returns those costs.
+fn check_walk_in_costs(seed: u32) -> List<model.Cost> {
+  kinds: List<Text> = ["twin", "single", "suite", "single", "twin"]
+  rooms = List.filled_by(5, at => Room { number: "{at + 1}", kind: kinds[at] })
+  var rng = random.new(seed), hotel = Hotel.open(rooms, day(0), :reshuffling, three_kinds)
+  for at, kind in kinds { _ = hotel.apply(:walk_in("x{at}", kind, 1)) }
+  for at, room in rooms {
+    _ = hotel.apply(:check_out("x{at}"))
+    if rng.chance(0.6) { _ = hotel.apply(:clean(room.number)) }
+  }
+
+  var costs = List<model.Cost>()
+  for at in 0..12 {
+    kind = kinds[rng.below(5)]
+    if at < 5 or rng.chance(0.5) {
+      _ = hotel.apply(:book("g{at}", kind, day(rng.below(4)), 1 + rng.below(3)))
+      continue
+    }
+
+    before = copy hotel.rack
+    arrival = Arrival { slip: before.slips.size, ready: before.ready_rooms(hotel.dirty) }
+    nights = 1 + rng.below(4)
+    stay = Slip { guest: "g{at}", kind, room: 0, start: 0, end: nights, status: :expected }
+    outcome = hotel.apply(:walk_in(stay.guest, kind, nights))
+    cost = model.least_cost(before, before.slips + [stay], arrival) else {
+      expect outcome.reply is :refused(:no_room | :room_occupied | :room_dirty)
+      continue
+    }
+
+    expect outcome.reply is :in_room(_) and model.cost_of(before, hotel.rack.slips) == cost
+    if cost.1 == 0 {
+      expect hotel.rack.slips[arrival.slip].room
+        == model.lowest_free_room(before, before.slips, stay, arrival.ready)
+    }
+
+    costs.push(cost)
+  }
+
+  costs
+}
+
+test "a walk-in takes the fewest steps and then the fewest moves of any way" (seed: u32) {
+  _ = check_walk_in_costs(seed)
+}
+
+test "that holds of random walk-ins that take up to two steps and two moves" {
+  set_time_limit(120s)
+  var costs = List<model.Cost>()
+  for seed in 0..400 { costs.append(check_walk_in_costs(u32(seed))) }
+  for steps in 0..=2 {
+    for moves in 0..=2 { expect costs.has((steps, moves)) }
+  }
+}
