@@ -1,12 +1,7 @@
 # Notes
 
 ## Open questions about the spec
-A walk-in is meant to do what `book`, `checkin` and, if need be, `cancel` would. In two cases that
-would break a rule that must always hold, so it keeps the rule. Is that what's wanted?
-- The booking moves or upgrades other guests, and then the check-in is refused. `cancel` would leave
-  them moved. A walk-in puts them back, by rules 3 and 9.
-- The booking sends an upgraded guest back down, and the check-in then needs an upgrade, though another
-  way had none. A walk-in takes that other way, by rule 11, so its room may differ from theirs.
+None.
 
 ## Rules that must always hold
 1. No room holds two bookings on the same night, or a booking on a night when it's under repair.
@@ -34,8 +29,8 @@ would break a rule that must always hold, so it keeps the rule. Is that what's w
   room for their whole stay. That may move another guest who's due today to a room that isn't ready.
 - The new desk takes the way with the fewest steps up, and then the fewest moves. A step is one guest
   going one kind higher than they hold or, for a new booking, than they ask for. Going down is none.
-- Where nobody else moves, a guest who's booking or checking in gets the lowest kind that will do, and
-  its first such room in the script's order.
+- Where nobody else moves, a guest who's booking, checking in or walking in gets the lowest kind that
+  will do, and its first such room in the script's order.
 - If the search for a way with nobody going up gives up, so does the request, even if a better room is
   free. Taking that room could break rule 11.
 - A check-in's other refusals come first. One that finds no ready room is refused in the old desk's
@@ -45,8 +40,10 @@ would break a rule that must always hold, so it keeps the rule. Is that what's w
 - A walk-in's refusal is worded and counted as that of the step that refused. If their name already has
   an open booking, that's left alone. One that's granted counts under "Bookings taken".
 - A walk-in's answer lists each other guest who ends up in a different room once, from their old room to
-  their last, in booking order. The walk-in is never listed, or counted as a move. The fewest steps and
-  moves are found for the booking and then for the check-in, and not for the two together.
+  their last, in booking order. The walk-in is never listed, or counted as a move.
+- At the new desk, a walk-in takes the fewest steps and then the fewest moves for the whole request,
+  within the same limits as a booking. Where others have to move, and `book` and `checkin` would do as
+  well, it does what they would. It may take the last ready room from a guest who's due today.
 - A booking takes the first free room of its kind, as at the old desk.
 - A search may give up at its limit of 100,000 dead ends, if it says so and changes nothing. There may
   then be a way. It takes future repairs: twenty or more in random trials of a sold-out hotel, or nine

@@ -1,16 +1,17 @@
 // The new room assignment. It pencils a request into the rack, and reshuffles if that clashes.
 import ./rack { Night, Rack, Slip, is_sound }
-import ./search { Arrival, GaveUp }
+import ./search { Arrival }
 import ./shortcut
 import ./upgrade
 
 // `slip` and `room` are positions in the rack. `ready_room` only assigns the room, and leaves
-// checking in to the desk.
+// checking in to the desk. So does `walk_in`, which is a booking that needs a ready room.
 pub type Request =
   | book(guest: Text, kind: Text, start: Night, end: Night)
   | extend(slip: Size, end: Night)
   | repair(room: Size, start: Night, end: Night)
   | ready_room(arrival: Arrival)
+  | walk_in(guest: Text, kind: Text, start: Night, end: Night, ready: List<Size>)
 
 pub type Verdict = placed | no_room | gave_up
 
@@ -99,49 +100,60 @@ pub fn place(edit rack: Rack, request: Request) -> Verdict {
     not (request is :ready_room(guest) and can_walk_in(rack, guest, room))
   }
 
-  arrival: Arrival? = if request is :ready_room(guest) { guest } else { none }
+  arrival = arrival_for(request, asker)
   verdict = reshuffle(edit rack, wanted, asker, arrival, may_go_up: false)
   if verdict != :no_room or not rack.ranking.lists(wanted[asker].kind) { return verdict }
   reshuffle(edit rack, wanted, asker, arrival, may_go_up: true)
 }
 
-// `booked` is `before` with a walk-in's booking. That may have sent one upgraded guest down, when
-// only another's going down would free a ready room, and then the check-in sends someone up. If it
-// would, this returns a rack where the walk-in has a ready room and nobody has gone up, if there is
-// one.
-pub fn sparing_an_upgrade(before: Rack, booked: Rack, ready: [Size]) -> Rack? {
-  claim if succeeds and result is some(plan) {
-    nobody_goes_up(before, plan) and plan.slips.last() is some(stay) and ready.has(stay.room)
+// The guest who needs a ready room, if the request has one. `asker` is their slip's position.
+fn arrival_for(request: Request, asker: Size) -> Arrival? {
+  match request {
+    :ready_room(guest) => guest
+    :walk_in(_, _, _, _, ready) => Arrival { slip: asker, ready }
+    :book(_, _, _, _) | :extend(_, _) | :repair(_, _, _) => none
+  }
+}
+
+// `two_steps` is `before` once a walk-in has been booked, and then moved to a ready room. Each of
+// those was the best by itself, but the booking may have made way in a room that they then didn't
+// get. Returns the best rack for the whole request, or none if a search gave up and the two steps
+// have an upgrade, which may be needless.
+pub fn best_for_walk_in(before: Rack, two_steps: Rack, ready: [Size]) -> Rack? {
+  require two_steps.slips.size == before.slips.size + 1
+  require two_steps.slips[before.slips.size].status == :expected
+  claim if result is some(plan) {
+    is_way(before, walk_in_for(two_steps.slips[before.slips.size], ready), plan)
   }
 
-  // Otherwise the booking's search, or the check-in's, already covers every way with nobody going
-  // up.
-  if sends_anyone_up(before, booked) or not sends_anyone_down(before, booked) { return none }
+  stay = two_steps.slips[before.slips.size]
+  var slips = copy two_steps.slips
+  search.undo_needless_moves(before.slips, edit slips)
+  arrival = Arrival { slip: before.slips.size, ready: copy ready }
+  usual = with_rooms(before, before.slips + [stay], arrival, true, slips.map(slip => slip.room))
 
-  guest = Arrival { slip: before.slips.size, ready: copy ready }
-  var usual = copy booked
-  if place(edit usual, :ready_room(guest)) != :placed or not sends_anyone_up(before, usual) {
-    return none
-  }
-
-  stay = booked.slips[guest.slip]
-  rooms = before.rooms_of_kind(stay.kind).filter(room => ready.has(room))
-  room = try least_booked(before, rooms, stay.kind, stay.start, stay.end)
-  wanted = before.slips + [Slip { ..stay, room }]
   var plan = copy before
-  match reshuffle(edit plan, wanted, guest.slip, guest, may_go_up: false) {
-    :placed => plan
-    :no_room => none
-    :gave_up => fail GaveUp {}
+  match place(edit plan, walk_in_for(stay, ready)) {
+    :no_room => panic("booking and checking in found a way")
+    :gave_up => return if cost(before, usual).0 == 0 { usual } else { none }
+    :placed => {}
   }
+
+  // Past the limits of the searches, the usual way may be the cheaper. It also wins a tie, unless
+  // nobody moves, when the room has to be the first that's free.
+  (steps, moves) = cost(before, plan)
+  is_tie = (steps, moves) == cost(before, usual)
+  if (steps, moves) < cost(before, usual) or (is_tie and moves == 0) { plan } else { usual }
 }
 
-fn sends_anyone_up(before: Rack, after: Rack) -> Bool {
-  before.steps_in(after.slips, after.slips.map(slip => slip.room)) > 0
+fn walk_in_for(stay: Slip, ready: [Size]) -> Request {
+  :walk_in(stay.guest, stay.kind, stay.start, stay.end, copy ready)
 }
 
-fn sends_anyone_down(before: Rack, after: Rack) -> Bool {
-  after.steps_in(before.slips, before.slips.map(slip => slip.room)) > 0
+// Steps up, and then moves.
+fn cost(before: Rack, after: Rack) -> (Int, Int) {
+  way = after.slips.map(slip => slip.room)
+  (before.steps_in(after.slips, way), before.moves_in(way))
 }
 
 // The search goes first, as it's quick to rule out a full hotel. If it gives up, no way is known,
@@ -228,13 +240,10 @@ spec fn nobody_goes_up(before: Rack, after: Rack) -> Bool {
 // The rack has what was asked for, and no other new slip.
 spec fn is_granted(request: Request, count_before: Int, rack: Rack) -> Bool {
   match request {
-    :book(guest, kind, start, end) => rack.slips.size == count_before + 1
-      and rack.slips.last() is some(new)
-      and new.guest == guest
-      and new.start == start
-      and new.end == end
-      and new.status == :expected
-      and new.kind == kind
+    :book(guest, kind, start, end) => is_booked(guest, kind, start, end, count_before, rack)
+    :walk_in(guest, kind, start, end, ready) => is_booked(
+      guest, kind, start, end, count_before, rack,
+    ) and ready.has(rack.slips[count_before].room)
     :extend(slip, end) =>
       rack.slips.size == count_before and slip < count_before and rack.slips[slip].end == end
     :repair(room, start, end) => rack.slips.size == count_before + 1
@@ -249,6 +258,23 @@ spec fn is_granted(request: Request, count_before: Int, rack: Rack) -> Bool {
       and guest.slip < count_before
       and guest.ready.has(rack.slips[guest.slip].room)
   }
+}
+
+spec fn is_booked(
+  guest: Text,
+  kind: Text,
+  start: Night,
+  end: Night,
+  count_before: Int,
+  rack: Rack,
+) -> Bool {
+  rack.slips.size == count_before + 1
+    and rack.slips.last() is some(new)
+    and new.guest == guest
+    and new.start == start
+    and new.end == end
+    and new.status == :expected
+    and new.kind == kind
 }
 
 // Returns the slips with the request among them, though they may clash, and its position.
@@ -285,6 +311,12 @@ fn pencil_in(rack: Rack, request: Request) -> (List<Slip>, Size)? {
   match request {
     :book(guest, kind, start, end) => {
       room = try least_booked(rack, rack.rooms_allowed(kind), kind, start, end)
+      slips.push(Slip { guest, kind, room, start, end, status: :expected })
+      (slips, rack.slips.size)
+    }
+    :walk_in(guest, kind, start, end, ready) => {
+      rooms = rack.rooms_allowed(kind).filter(room => ready.has(room))
+      room = try least_booked(rack, rooms, kind, start, end)
       slips.push(Slip { guest, kind, room, start, end, status: :expected })
       (slips, rack.slips.size)
     }

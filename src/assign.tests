@@ -126,7 +126,7 @@ fn check_filling(seed: u32) -> List<Text> {
       :book(_, _, _, _) => "book"
       :extend(_, _) => "extend"
       :repair(_, _, _) => "repair"
-      :ready_room(_) => panic("check_arrivals makes those requests")
+      :ready_room(_) | :walk_in(_, _, _, _, _) => panic("other tests make those requests")
     }
 
     ending = if verdict != :placed { "refused" } else if unmoved is none { "moved" } else { "fit" }
@@ -382,8 +382,8 @@ fn twins_of_upgraded_guests(edit rng: random.Rng) -> Rack {
   Rack.of(rooms, slips, three_kinds) else panic("each repair follows its room's guest")
 }
 
-// Books a walk-in and finds them a ready room, and checks that nobody goes up if trying every room
-// finds a way for nobody to. Returns whether an upgrade had to be spared.
+// Books a walk-in and finds them a ready room, and checks the whole request's cost against trying
+// every room. Returns whether those two steps sent someone up when nobody had to.
 fn check_walk_in(seed: u32) -> Bool {
   var rng = random.new(seed)
   before = twins_of_upgraded_guests(edit rng)
@@ -406,18 +406,21 @@ fn check_walk_in(seed: u32) -> Bool {
   var usual = copy booked
   verdict = place(edit usual, :ready_room(guest))
   least = model.least_cost(before, before.slips + [stay], guest)
-  is_needless = verdict == :placed and model.cost_of(before, usual.slips).0 > 0 and least?.0 == 0
-  plan = sparing_an_upgrade(before, booked, ready) else {
-    expect not is_needless
-    return false
+  expect (verdict == :placed) == (least is not none)
+  if verdict != :placed { return false }
+
+  plan = best_for_walk_in(before, usual, ready) else panic("so small a search doesn't give up")
+  expect model.cost_of(before, plan.slips) == least and ready.has(plan.slips[guest.slip].room)
+  if least?.1 == 0 {
+    expect plan.slips[guest.slip].room == model.lowest_free_room(before, before.slips, stay, ready)
+  } else if model.cost_of(before, usual.slips) == least {
+    expect plan.slips == usual.slips
   }
 
-  expect is_needless and model.cost_of(before, plan.slips) == least
-  expect ready.has(plan.slips[guest.slip].room)
-  true
+  model.cost_of(before, usual.slips).0 > 0 and least?.0 == 0
 }
 
-test "a walk-in only leaves the usual two steps if they send someone up for nothing" (seed: u32) {
+test "a walk-in only leaves the usual two steps if there's a cheaper way" (seed: u32) {
   _ = check_walk_in(seed)
 }
 

@@ -61,7 +61,8 @@ pub fn Hotel.apply(edit self, operation: Operation) -> Outcome {
   outcome
 }
 
-fn Hotel.carry_out(edit self, operation: Operation) -> Outcome {
+// A walk-in's check-in is given `unbooked`, which is the rack before their booking.
+fn Hotel.carry_out(edit self, operation: Operation, unbooked: Rack? = none) -> Outcome {
   var plan = copy @rack, was_asked = false
   reply = @desk.apply(operation, request => {
     was_asked = true
@@ -83,7 +84,7 @@ fn Hotel.carry_out(edit self, operation: Operation) -> Outcome {
   // The desk looks at the room last, so it has no other reason to refuse this guest.
   is_unready = reply is :refused(:room_occupied | :room_dirty)
   if operation is :check_in(guest) and is_unready and @assigner == :reshuffling {
-    return @check_in_elsewhere(guest) else Outcome { reply, moves }
+    return @check_in_elsewhere(guest, unbooked) else Outcome { reply, moves }
   }
 
   Outcome { reply, moves }
@@ -104,7 +105,7 @@ fn Hotel.walk_in(edit self, guest: Str, kind: Str, nights: NightCount) -> Outcom
   before = copy @rack
   var reply = @carry_out(:book(guest, kind, time.Date.from_day_number(@today), nights)).reply
   if reply is :in_room(_) {
-    reply = @check_in_walk_in(guest, before)
+    reply = @carry_out(:check_in(guest), before).reply
     if reply is :in_room(_) {
       is_in = @rack.slips.any(slip => slip.guest == guest and slip.status == :in_house)
       if not is_in { fail Fault.ignored_plan }
@@ -116,16 +117,6 @@ fn Hotel.walk_in(edit self, guest: Str, kind: Str, nights: NightCount) -> Outcom
 
   _ = @hand_over(before)
   Outcome { reply, moves: [] }
-}
-
-// A walk-in is one request, so going up is counted from the rack `before` their booking.
-fn Hotel.check_in_walk_in(edit self, guest: Str, before: Rack) -> Reply {
-  better = assign.sparing_an_upgrade(before, @rack, @rack.ready_rooms(@dirty)) catch _ {
-    return :refused(:gave_up)
-  }
-
-  if better is some(plan) { _ = @hand_over(plan) }
-  @carry_out(:check_in(guest)).reply
 }
 
 // The rack with every night that has been worked.
@@ -143,7 +134,7 @@ fn Hotel.tidy_rack(edit self) -> List<Move> {
 
 // Gives a ready room to a guest whose own isn't, and asks the desk again. Returns none if there's
 // no way, so that the desk's refusal stands.
-fn Hotel.check_in_elsewhere(edit self, guest: Str) -> Outcome? {
+fn Hotel.check_in_elsewhere(edit self, guest: Str, unbooked: Rack?) -> Outcome? {
   // A check-in that's refused leaves all assignments exactly as they were, here and in Python.
   claim if succeeds and result?.reply is not some(:in_room(_)) {
     @rack == old @rack and Desks.reassign never called and Desks.apply never called
@@ -154,11 +145,18 @@ fn Hotel.check_in_elsewhere(edit self, guest: Str) -> Outcome? {
 
   slip = @rack.slips.find_where(slip => slip.guest == guest and slip.status == :expected)
     else panic("the desk found that guest's booking")
+  ready = @rack.ready_rooms(@dirty)
   var plan = copy @rack
-  match assign.place(edit plan, :ready_room(Arrival { slip, ready: @rack.ready_rooms(@dirty) })) {
+  match assign.place(edit plan, :ready_room(Arrival { slip, ready })) {
     :no_room => return none
     :gave_up => return Outcome { reply: :refused(:gave_up), moves: [] }
     :placed => {}
+  }
+
+  // A walk-in whose booking got a ready room doesn't come here, and needn't, as no way beats that.
+  if unbooked is some(before) {
+    plan = assign.best_for_walk_in(before, plan, ready)
+      else return Outcome { reply: :refused(:gave_up), moves: [] }
   }
 
   moves = @hand_over(plan)

@@ -436,16 +436,16 @@ fn check_walk_ins(assigner: Assigner, ranking: Ranking, seed: u32) -> List<(Outc
     stay = after.slips[before.slips.size]
     expect stay.guest == guest and stay.status == :in_house and ready.has(stay.room)
 
-    // Rule 11 comes before giving the same room.
+    // The fewest steps and moves come before giving the same room.
     arrival = Arrival { slip: before.slips.size, ready }
-    if model.cost_of(before, by_hand.rack.slips).0 > 0
-        and model.least_cost(
-          before,
-          before.slips + [Slip { ..stay, status: :expected }],
-          arrival,
-        )?.0 == 0 {
-      expect model.cost_of(before, after.slips).0 == 0
-      break
+    least = model.least_cost(before, before.slips + [Slip { ..stay, status: :expected }], arrival)
+    expect model.cost_of(before, after.slips) == least
+    if model.cost_of(before, by_hand.rack.slips) != least { break }
+
+    // So does the first room that's free.
+    if least?.1 == 0 {
+      expect stay.room == model.lowest_free_room(before, before.slips, stay, ready)
+      if stay.room != by_hand.rack.slips[arrival.slip].room { break }
     }
 
     var moves = List<Move>()

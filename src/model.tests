@@ -39,6 +39,7 @@ fn ways_to_write(rack: Rack, request: Request) -> List<List<Slip>> {
       if rack.rooms[room].kind != kind { continue }
       ways.push(rack.slips + [Slip { guest, kind, room, start, end, status: :expected }])
     }
+    :walk_in(_, _, _, _, _) => panic("least_cost takes a walk-in as a slip and an arrival")
     :extend(slip, end) => {
       ways.push(copy rack.slips)
       ways[0][slip].end = end

@@ -137,6 +137,16 @@ pub fn Rack.steps_in(self, wanted: [Slip], way: [Size]) -> Int {
   steps
 }
 
+// A new booking has no room to be moved from, so it isn't counted.
+pub fn Rack.moves_in(self, way: [Size]) -> Int {
+  var moves = 0
+  for at, was in @slips {
+    if way[at] != was.room { moves += 1 }
+  }
+
+  moves
+}
+
 // Returns the rooms that are clean, with nobody checked in. A guest who's due out today doesn't
 // hold their room tonight, but is in it until they leave. `dirty` has an entry for each room.
 pub fn Rack.ready_rooms(self, dirty: [Bool]) -> List<Size> {

@@ -23,7 +23,7 @@ pub fn shortest_way(
 ) -> List<Size>? {
   claim if result is none { known is none }
 
-  moves_to_beat = if known is some(way) { moves_in(rack, way) } else { wanted.size + 1 }
+  moves_to_beat = if known is some(way) { rack.moves_in(way) } else { wanted.size + 1 }
   var board = Board.new(rack, wanted, asker, arrival)
 
   // An upgrade may move nobody else. Then it has to be to the first free room of the lowest kind,
@@ -36,15 +36,6 @@ pub fn shortest_way(
   }
 
   known
-}
-
-fn moves_in(rack: Rack, way: [Size]) -> Int {
-  var moves = 0
-  for at, was in rack.slips {
-    if way[at] != was.room { moves += 1 }
-  }
-
-  moves
 }
 
 // A way in the making. Slips are named by their positions. Those in `held` never clash, and one
