@@ -45,14 +45,13 @@ None.
   within the same limits as a booking. Where others have to move, and `book` and `checkin` would do as
   well, it does what they would. It may take the last ready room from a guest who's due today.
 - A booking takes the first free room of its kind, as at the old desk.
-- A search may give up at its limit of 100,000 dead ends, if it says so and changes nothing. There may
-  then be a way. It takes future repairs: twenty or more in random trials of a sold-out hotel, or nine
-  in a script that's made for the purpose. A check-in's limits don't grow with the rooms that are ready.
-- A search among ranked kinds may also give up at 300 million looks, which is a second or two's work. A
-  look is about one guest counted on one night. No random trial of a sold-out hotel has reached that.
-- Finding the fewest steps has another 300 million looks, and then takes the best way so far. Random
-  trials never reached that in twelve rooms, and seldom in thirty or more. If the search for any upgrade
-  gives up, a way with few moves is still taken, whatever its steps.
+- A search may give up at 300 million looks, if it says so and changes nothing. There may then be a
+  way. A look is about one guest's choice of room, weighed once. A check-in's limits don't grow with
+  the rooms that are ready. README.md says when the limit is reached.
+- Finding the fewest steps has another 300 million looks, and then takes the best way so far. If the
+  search for any upgrade gives up, a way with few moves is still taken, whatever its steps.
+- If the search for a walk-in's whole request gives up, they get what `book` and `checkin` would give,
+  unless that sends someone up. Then they're refused, as the search gave up.
 - `compare` counts a search that gave up in a row of its own, which it leaves out if there were none.
 - A reshuffle moves as few guests as it can, if it finds that way in a million tries. That always
   covers three moves among thirty rooms of a kind, or two among ninety, where the ranked kinds count as

@@ -28,6 +28,33 @@ the fewest moves. An upgraded guest who hasn't arrived may go back down to make 
 close they drop to the lowest kind that they're allowed and that's free. `(upgrade)` and `+` mark a room
 that's better than was booked, and `compare` ends with the "Upgraded nights" that were sold.
 
+## When a search gives up
+With future repairs or upgrades, telling whether everyone fits can be very hard. A search that has
+worked for about three seconds refuses the request, "as the search for a reshuffle gave up", and
+changes nothing. There may have been room. The limit is a count, so a script always ends the same.
+
+These are `run`'s figures on random scripts that ask for more than the hotel holds, measured in January
+2027. On a *rota*, each room is out of use one night a fortnight.
+
+| Hotel | Scripts | Mean time | Longest | Gave up | Steps unsure |
+|-|-:|-:|-:|-:|-:|
+| 12 rooms of 2 to 6 kinds, 10 repairs, 21 days | 200 | 0.1 s | 0.2 s | 0 | 0 |
+| 24 rooms of 2 kinds, 6 or 24 repairs, 60 days | 600 | 0.2 s | 0.5 s | 0 | 0 |
+| 30 rooms of 1 kind, 8 or 30 repairs, 60 days | 600 | 0.2 s | 0.5 s | 0 | 0 |
+| 30 rooms of 5 kinds, 10 repairs, 60 days | 20 | 3 s | 4 s | 0 | 0 |
+| 20 rooms of 2 kinds, a rota, 90 days | 200 | 1.4 s | 2.4 s | 0 | 0 |
+| 15 to 28 rooms with rotas, worked for a week | 200 | 1.1 s | 4 s | 0 | 0 |
+| 20 rooms of 2 kinds, a rota, a year | 4 | 40 s | 44 s | 0 | 0 |
+| 40 rooms of 2 kinds, a rota, 90 days | 8 | 15 s | 24 s | 0 | 2 |
+| 60 rooms of 3 kinds, 60 repairs, 60 days | 12 | 16 s | 23 s | 0 | 0 |
+| 60 rooms of 2 kinds, a rota, 90 days | 4 | 61 s | 71 s | 0 | 6 |
+| 100 rooms of 2 kinds, a rota, 90 days | 4 | 138 s | 151 s | 0 | 26 |
+
+"Steps unsure" counts the requests that were granted, but where looking for fewer steps reached its
+limit. A search does give up on scripts that are made for it, where every room is full on every night
+between two repairs of its own. With 36 such rooms it gave up on 3 scripts of 6, and with 24 to 32 on
+none of 18. Those are small samples, and a script that's harder still may need fewer rooms.
+
 ## Running it
 Building needs Stet, Python 3.11 or later and a C compiler. Keep main.foreign beside the program.
 
@@ -72,7 +99,7 @@ Lines end with LF or CR LF.
 | `extend Ames 1`, `cancel Ames` | Adds nights, or cancels before arrival. |
 | `repair 201 2027-01-09 2` | Takes a room out of use. |
 | `checkin Ames`, `checkout Ames` | Checking in needs a ready room. The old desk only tries the guest's own. |
-| `walkin Ames double 2` | Books from today and checks in. If either is refused, there's no booking and nobody moves. |
+| `walkin Ames double 2` | Books from today and checks in, by the fewest steps and moves in all. If either is refused, there's no booking and nobody moves. |
 | `departures` | Checks out everyone who's due to leave today. |
 | `clean 201`, `housekeeping` | Cleans one room, or all of them. |
 | `close` | Checks out anyone overdue, releases no-shows, and starts the next day. |
@@ -104,8 +131,9 @@ The desks may give one guest different rooms, so `departures` and `housekeeping`
   with repairs too.
 
 These proofs stop at the plan and the answer that are handed to Python, and don't rule out a panic.
-They cover a walk-in's booking and check-in each alone, and not the two together. That a guest is
-allowed every kind that's ranked above their own is only tested.
+They cover each of a walk-in's searches: for the booking, the check-in and the whole request. Choosing
+among their answers is only tested, and so is that a guest is allowed every kind that's ranked above
+their own.
 
 Of the charts, one thing is proved: looking for the nights on which a room begins to differ misses
 none. What counts as a difference, and drawing those weeks, are only tested.
@@ -116,7 +144,7 @@ none. What counts as a difference, and drawing those weeks, are only tested.
 - After a reshuffle or a drop, every guest has the kind that they booked, or one that's ranked above it.
   A drop double-books no room.
 - The search for a way with nobody going up sends nobody up.
-- A reshuffle for a check-in gives the guest one of the rooms that it was told are ready.
+- A reshuffle for a check-in or a walk-in gives the guest one of the rooms that it was told are ready.
 - Closing gaps moves guests only if that leaves fewer gaps.
 - A walk-in who's given a room is checked in. One who's refused makes no booking, and leaves every open
   booking and repair exactly as it was.
@@ -127,9 +155,10 @@ moved a guest who has checked in. Whenever the new desk asks for rooms, drops gu
 its rack ends up exactly as planned.
 
 **Only tested:**
-- The search finds a way whenever there is one, unless it gives up (NOTES.md says when it may). In
-  hotels of up to five rooms, the search, assignment and the desks' answers through random weeks are
-  each compared with trying every room. With twelve, the search has to find a way that was planted.
+- The search finds a way whenever there is one, unless it gives up. In hotels of up to five rooms, each
+  search, assignment and the desks' answers through random weeks are compared with trying every room.
+  With 12 to 24, a way that was planted has to be found.
+- Nineteen oversold hotels with repairs or rotas have to be answered in seconds, with no giving up.
 - A reshuffle moves as few guests as it can, within the limit in NOTES.md. In five rooms that's
   compared with trying every move. In twenty, a booking has to match a short way that was planted.
 - Through random weeks in five rooms, nobody is checked in to a room that isn't ready, or refused
@@ -138,11 +167,10 @@ its rack ends up exactly as planned.
 - With upgrades, no way is missed, the steps and then the moves are fewest, and a guest who moves nobody
   else gets the first room of the lowest kind. That's compared with trying every room, in five or six.
   A hundred sold-out fortnights in twelve rooms have to stay within a tenth of the limit on looks.
-- Through random weeks in five rooms, at both desks, a walk-in gets the room or the refusal that `book`
-  and `checkin` would, and the answer lists just the others who end up elsewhere.
-- A walk-in sends nobody up if they can be taken with nobody going up, even where `book` and `checkin`
-  would. That's compared with trying every room. But a walk-in may move more guests than it has to, and
-  if it needs an upgrade, may upgrade more.
+- Through random weeks in five rooms, at both desks, a walk-in gets the refusal that `book` and `checkin`
+  would, or their room unless there's a better way. The answer lists just the others who end up elsewhere.
+- At the new desk, a walk-in takes the fewest steps and then the fewest moves, and if nobody moves, the
+  first ready room of the lowest kind. That's compared with trying every room, in five.
 - Guests drop in booking order, each to the first free room of the lowest kind.
 - How upgrades are shown and counted.
 - A search that gives up is printed and counted as that, and not as a full hotel.
