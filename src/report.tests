@@ -341,9 +341,6 @@ test "compare shows each line that either desk refuses, and lists those that bot
     if step.operation == :close { today += 1 }
   }
 
-  if at_both.is_empty() {
-    expect not output.contains("Refused at both desks")
-  } else {
-    expect output.contains("\n\nRefused at both desks:\n{at_both}\nNight  ")
-  }
+  listed = output.cut_text("\n\nRefused at both desks:\n").1?.cut_text("\nNight  ").0
+  expect (listed is none) == at_both.is_empty() and (listed else "") == at_both
 }
