@@ -20,6 +20,24 @@ fn with_tool(scene: fn()) {
   scenarios.run(main, autostart: false, files: [("extension", extension)], scene)
 }
 
+// Gives the tool a script on standard input.
+fn result_of(command: Str, source: Str) -> CommandResult {
+  var ending = CommandResult {}
+  with_tool(() => { ending = run_command("{command} -", input: source) })
+  ending
+}
+
+fn printed(command: Str, source: Str) -> Text {
+  ending = result_of(command, source)
+  expect ending.exit_code == 0 and ending.stderr == ""
+  ending.stdout
+}
+
+// Each returns what its command prints for a script, and checks that it ends with no complaint.
+pub fn run(source: Str) -> Text { printed("run", source) }
+pub fn run_old(source: Str) -> Text { printed("run --old", source) }
+pub fn compare(source: Str) -> Text { printed("compare", source) }
+
 test "run gives each answer, and then the chart" with scenarios {
   expected = """
     Mon 2027-01-04
@@ -278,319 +296,6 @@ test "compare doesn't count a search that gave up as a full hotel" with scenario
       Room nights sold                      0         0
 
       """
-  })
-}
-
-test "a guest whose room is still occupied is checked in to one that's ready" with scenarios {
-  input = """
-    open 2027-01-04
-    rooms double 201 202 203
-    book Ames double 2027-01-04 1
-    book Brandt double 2027-01-04 1
-    book Costa double 2027-01-05 2
-    checkin Ames
-    checkin Brandt
-    close
-    checkin Costa
-    close
-    """
-  expected = """
-    Mon 2027-01-04
-      book Ames double 2027-01-04 1: room 201
-      book Brandt double 2027-01-04 1: room 202
-      book Costa double 2027-01-05 2: room 201
-      checkin Ames: room 201
-      checkin Brandt: room 202
-      close: 2 rooms sold
-    Tue 2027-01-05
-      checkin Costa: room 203; moved Costa from 201 to 203
-      close: 1 room sold; checked out late: Ames, Brandt
-
-    2027-01     Mon 4    Tue 5    Wed 6    Thu 7    Fri 8    Sat 9    Sun 10
-    201 double  ~Ames~~~ .        .        .        .        .        .
-    202 double  ~Brandt~ .        .        .        .        .        .
-    203 double  .        =Costa=========== .        .        .        .
-
-    Rooms to clean: 201 202 203
-    Key: -expected-  =checked in=  ~left~  #repair#  . empty  < > goes on
-
-    """
-  with_tool(() => {
-    expect run_command("run -", input: input) == CommandResult { stdout: expected }
-  })
-}
-
-test "a walk-in gets the first ready room that's free, in the script's order" with scenarios {
-  input = """
-    open 2027-01-04
-    rooms double 201 204 203 202
-    book Ames double 2027-01-04 1
-    checkin Ames
-    close
-    departures
-    book Costa double 2027-01-05 2
-    book Dubois double 2027-01-06 2
-    checkin Costa
-    """
-  expected = """
-    Mon 2027-01-04
-      book Ames double 2027-01-04 1: room 201
-      checkin Ames: room 201
-      close: 1 room sold
-    Tue 2027-01-05
-      departures: Ames left
-      book Costa double 2027-01-05 2: room 201
-      book Dubois double 2027-01-06 2: room 204
-      checkin Costa: room 203; moved Costa from 201 to 203
-
-    2027-01     Mon 4    Tue 5    Wed 6    Thu 7    Fri 8    Sat 9    Sun 10
-    201 double  ~Ames~~~ .        .        .        .        .        .
-    204 double  .        .        -Dubois---------- .        .        .
-    203 double  .        =Costa=========== .        .        .        .
-    202 double  .        .        .        .        .        .        .
-
-    Rooms to clean: 201
-    Key: -expected-  =checked in=  ~left~  #repair#  . empty  < > goes on
-
-    """
-  with_tool(() => {
-    expect run_command("run -", input: input) == CommandResult { stdout: expected }
-  })
-}
-
-test "a later guest is moved to free a ready room" with scenarios {
-  input = """
-    open 2027-01-04
-    rooms double 201 202
-    book Ames double 2027-01-04 1
-    checkin Ames
-    close
-    departures
-    book Costa double 2027-01-05 2
-    book Dubois double 2027-01-06 2
-    checkin Costa
-    checkin Dubois
-    """
-  expected = """
-    Mon 2027-01-04
-      book Ames double 2027-01-04 1: room 201
-      checkin Ames: room 201
-      close: 1 room sold
-    Tue 2027-01-05
-      departures: Ames left
-      book Costa double 2027-01-05 2: room 201
-      book Dubois double 2027-01-06 2: room 202
-      checkin Costa: room 202; moved Costa from 201 to 202, Dubois from 202 to 201
-      checkin Dubois: refused, as the guest isn't due today
-
-    2027-01     Mon 4    Tue 5    Wed 6    Thu 7    Fri 8    Sat 9    Sun 10
-    201 double  ~Ames~~~ .        -Dubois---------- .        .        .
-    202 double  .        =Costa=========== .        .        .        .
-
-    Rooms to clean: 201
-    Key: -expected-  =checked in=  ~left~  #repair#  . empty  < > goes on
-
-    """
-  with_tool(() => {
-    expect run_command("run -", input: input) == CommandResult { stdout: expected }
-  })
-}
-
-test "the guest at the desk goes before another who's due today" with scenarios {
-  input = """
-    open 2027-01-04
-    rooms double 201 202
-    book Dubois double 2027-01-05 1
-    book Ames double 2027-01-04 2
-    checkin Ames
-    close
-    checkout Ames
-    book Costa double 2027-01-05 2
-    checkin Costa
-    checkin Dubois
-    clean 202
-    checkin Dubois
-    """
-  expected = """
-    Mon 2027-01-04
-      book Dubois double 2027-01-05 1: room 201
-      book Ames double 2027-01-04 2: room 202
-      checkin Ames: room 202
-      close: 1 room sold
-    Tue 2027-01-05
-      checkout Ames: done
-      book Costa double 2027-01-05 2: room 202
-      checkin Costa: room 201; moved Dubois from 201 to 202, Costa from 202 to 201
-      checkin Dubois: refused, as the room hasn't been cleaned
-      clean 202: done
-      checkin Dubois: room 202
-
-    2027-01     Mon 4    Tue 5    Wed 6    Thu 7    Fri 8    Sat 9    Sun 10
-    201 double  .        =Costa=========== .        .        .        .
-    202 double  ~Ames~~~ =Dubois= .        .        .        .        .
-
-    Rooms to clean: none
-    Key: -expected-  =checked in=  ~left~  #repair#  . empty  < > goes on
-
-    """
-  with_tool(() => {
-    expect run_command("run -", input: input) == CommandResult { stdout: expected }
-  })
-}
-
-test "with no way to a ready room, the refusal is about the guest's own" with scenarios {
-  input = """
-    open 2027-01-04
-    rooms single 101
-    rooms double 201 202
-    book Ames double 2027-01-04 1
-    checkin Ames
-    close
-    book Costa double 2027-01-05 2
-    book Dubois double 2027-01-06 3
-    repair 201 2027-01-08 1
-    checkin Costa
-    departures
-    checkin Costa
-    """
-  expected = """
-    Mon 2027-01-04
-      book Ames double 2027-01-04 1: room 201
-      checkin Ames: room 201
-      close: 1 room sold
-    Tue 2027-01-05
-      book Costa double 2027-01-05 2: room 201
-      book Dubois double 2027-01-06 3: room 202
-      repair 201 2027-01-08 1: done
-      checkin Costa: refused, as the last guest hasn't left the room
-      departures: Ames left
-      checkin Costa: refused, as the room hasn't been cleaned
-
-    2027-01     Mon 4    Tue 5    Wed 6    Thu 7    Fri 8    Sat 9    Sun 10
-    101 single  .        .        .        .        .        .        .
-    201 double  ~Ames~~~ -Costa----------- .        #repair# .        .
-    202 double  .        .        -Dubois------------------- .        .
-
-    Rooms to clean: 201
-    Key: -expected-  =checked in=  ~left~  #repair#  . empty  < > goes on
-
-    """
-  with_tool(() => {
-    expect run_command("run -", input: input) == CommandResult { stdout: expected }
-  })
-}
-
-test "the old desk still refuses a guest whose room isn't ready" with scenarios {
-  input = """
-    open 2027-01-04
-    rooms double 201 202
-    book Ames double 2027-01-04 1
-    checkin Ames
-    close
-    departures
-    book Costa double 2027-01-05 2
-    checkin Costa
-    """
-  expected = """
-    Mon 2027-01-04
-      book Ames double 2027-01-04 1: room 201
-      checkin Ames: room 201
-      close: 1 room sold
-    Tue 2027-01-05
-      departures: Ames left
-      book Costa double 2027-01-05 2: room 201
-      checkin Costa: refused, as the room hasn't been cleaned
-
-    2027-01     Mon 4    Tue 5    Wed 6    Thu 7    Fri 8    Sat 9    Sun 10
-    201 double  ~Ames~~~ -Costa----------- .        .        .        .
-    202 double  .        .        .        .        .        .        .
-
-    Rooms to clean: 201
-    Key: -expected-  =checked in=  ~left~  #repair#  . empty  < > goes on
-
-    """
-  with_tool(() => {
-    expect run_command("run --old -", input: input) == CommandResult { stdout: expected }
-  })
-}
-
-test "the desks can first part ways at a check-in" with scenarios {
-  input = """
-    open 2027-01-04
-    rooms double 201 202
-    book Ames double 2027-01-04 1
-    checkin Ames
-    close
-    departures
-    book Costa double 2027-01-05 2
-    checkin Costa
-    """
-  expected = """
-    The desks first part ways at line 8, Tue 2027-01-05: checkin Costa
-      Old desk: refused, as the room hasn't been cleaned
-      New desk: room 202; moved Costa from 201 to 202
-
-    Old desk
-    2027-01     Mon 4    Tue 5    Wed 6    Thu 7    Fri 8    Sat 9    Sun 10
-    201 double  ~Ames~~~ -Costa----------- .        .        .        .
-                         ^^^^^^^^ ^^^^^^^^
-    202 double  .        .        .        .        .        .        .
-                         ^^^^^^^^ ^^^^^^^^
-
-    New desk
-    2027-01     Mon 4    Tue 5    Wed 6    Thu 7    Fri 8    Sat 9    Sun 10
-    201 double  ~Ames~~~ .        .        .        .        .        .
-                         ^^^^^^^^ ^^^^^^^^
-    202 double  .        =Costa=========== .        .        .        .
-                         ^^^^^^^^ ^^^^^^^^
-
-    Key: -expected-  =checked in=  ~left~  #repair#  . empty  < > goes on  ^ differs
-
-    Night           Sold, old  Sold, new  Gaps, old  Gaps, new
-    Mon 2027-01-04          1          1          0          0
-
-    Totals                      Old desk  New desk
-    Bookings taken                     2         2
-    Extensions granted                 0         0
-    Repairs scheduled                  0         0
-    Refused for want of a room         0         0
-    Moves before arrival               0         1
-    Room nights sold                   1         1
-
-    """
-  with_tool(() => {
-    expect run_command("compare -", input: input) == CommandResult { stdout: expected }
-  })
-}
-
-test "a guest whom an extension moved to an occupied room isn't lost" with scenarios {
-  input = """
-    open 2027-01-04
-    rooms double 201 202 203
-    book Ames double 2027-01-04 1
-    book Brandt double 2027-01-04 1
-    book Costa double 2027-01-05 2
-    checkin Ames
-    checkin Brandt
-    checkin Costa
-    close
-    extend Ames 1
-    checkin Brandt
-    checkin costa
-    checkin Costa
-    """
-  with_tool(() => {
-    // The other refusals come first, though 203 is ready all along.
-    expect run_command("run -", input: input).stdout.contains("""
-        checkin Costa: refused, as the guest isn't due today
-        close: 2 rooms sold
-      Tue 2027-01-05
-        extend Ames 1: room 201; moved Costa from 201 to 202
-        checkin Brandt: refused, as the guest has already checked in
-        checkin costa: refused, as there's no open booking in that name
-        checkin Costa: room 203; moved Costa from 202 to 203
-
-      """)
   })
 }
 
