@@ -1,7 +1,31 @@
-// These tests run the real main, and the real Python, on a simulated machine.
+// These tests run the real main, and the real Python, on a simulated machine. This file covers the
+// command line and the exit codes, and scenes/ has a file for each thing that the desks do.
 import server/scenarios { CommandResult, run_command }
 import ./desk { Desks, View }
 import ./rack { Slip }
+
+with scenarios
+
+// Runs the tool on a machine with one file, script.txt. That's also its standard input.
+fn result_of(arguments: Str, source: Str) -> CommandResult {
+  var ending = CommandResult {}
+  scenarios.run(main, autostart: false, files: [("script.txt", source)], () => {
+    ending = run_command(arguments, input: source)
+  })
+
+  ending
+}
+
+// Returns the output, and checks that the tool ends with no complaint.
+fn printed(arguments: Str, source: Str) -> Text {
+  ending = result_of(arguments, source)
+  expect ending.exit_code == 0 and ending.stderr == ""
+  ending.stdout
+}
+
+pub fn run(source: Str) -> Text { printed("run -", source) }
+pub fn run_old(source: Str) -> Text { printed("run --old -", source) }
+pub fn compare(source: Str) -> Text { printed("compare -", source) }
 
 const extension = """
   open 2027-01-04
@@ -14,30 +38,8 @@ const extension = """
   close
   """
 
-fn with_tool(scene: fn()) {
-  scenarios.run(main, autostart: false, files: [("extension", extension)], scene)
-}
-
-// Gives the tool a script on standard input.
-fn result_of(command: Str, source: Str) -> CommandResult {
-  var ending = CommandResult {}
-  with_tool(() => { ending = run_command("{command} -", input: source) })
-  ending
-}
-
-fn printed(command: Str, source: Str) -> Text {
-  ending = result_of(command, source)
-  expect ending.exit_code == 0 and ending.stderr == ""
-  ending.stdout
-}
-
-// Each returns what its command prints for a script, and checks that it ends with no complaint.
-pub fn run(source: Str) -> Text { printed("run", source) }
-pub fn run_old(source: Str) -> Text { printed("run --old", source) }
-pub fn compare(source: Str) -> Text { printed("compare", source) }
-
-test "run gives each answer, and then the chart" with scenarios {
-  expected = """
+test "run gives each answer, and then the chart" {
+  expect printed(each("run script.txt", "run -"), extension) == """
     Mon 2027-01-04
       book Ann twin 2027-01-04 1: room 1
       book Bo twin 2027-01-05 2: room 1
@@ -55,40 +57,16 @@ test "run gives each answer, and then the chart" with scenarios {
     Key: -expected-  =checked in=  ~left~  #repair#  . empty  < > goes on
 
     """
-  with_tool(() => {
-    expect run_command("run extension") == CommandResult { stdout: expected }
-    expect run_command("run -", input: extension) == CommandResult { stdout: expected }
-  })
 }
 
-test "run --old leaves the rooms to the old module" with scenarios {
-  with_tool(() => {
-    output = run_command("run --old extension").stdout
-    expect output.contains("  extend Ann 1: refused, as it clashes with a booking or a repair\n")
-    expect output.contains("  close: 0 rooms sold; no-shows: Bo; checked out late: Ann\n")
-  })
+test "run --old leaves the rooms to the old module" {
+  output = printed("run --old script.txt", extension)
+  expect output.contains("  extend Ann 1: refused, as it clashes with a booking or a repair\n")
+  expect output.contains("  close: 0 rooms sold; no-shows: Bo; checked out late: Ann\n")
 }
 
-test "a script that can't be read runs no operation" with scenarios {
-  with_tool(() => {
-    expect run_command("run x")
-      == CommandResult { exit_code: 2, stderr: "rack: \"x\": no such file or folder\n" }
-    expect run_command("run -", input: extension + "\nextend Ann")
-      == CommandResult { exit_code: 2, stderr: "rack: line 9: expected `extend GUEST NIGHTS`\n" }
-  })
-}
-
-test "a Python desk that double-books stops the run, and nothing is charted" with scenarios {
-  slip = Slip { guest: "Ann", kind: "twin", room: 0, start: 0, end: 1, status: :expected }
-  Desks.view.answer_next(View { today: 0, slips: [slip, slip], dirty: [false, false] })
-  with_tool(() => {
-    expect run_command("compare extension")
-      == CommandResult { exit_code: 1, stderr: "rack: the Python desk has double-booked a room\n" }
-  })
-}
-
-test "compare charts both racks where the desks part ways" with scenarios {
-  expected = """
+test "compare charts both racks where the desks part ways" {
+  expect printed("compare script.txt", extension) == """
     The desks first part ways at line 6, Mon 2027-01-04: extend Ann 1
       Old desk: refused, as it clashes with a booking or a repair
       New desk: room 1; moved Bo from 1 to 2
@@ -122,31 +100,38 @@ test "compare charts both racks where the desks part ways" with scenarios {
     Room nights sold                   1         2
 
     """
-  with_tool(() => {
-    expect run_command("compare extension") == CommandResult { stdout: expected }
-  })
 }
 
-test "a script that ranks a kind that the hotel lacks can't be read" with scenarios {
-  input = """
+fn unreadable(message: Str) -> CommandResult {
+  CommandResult { exit_code: 2, stderr: "rack: {message}\n" }
+}
+
+test "a script that can't be read runs no operation" {
+  expect result_of("run x", extension) == unreadable("\"x\": no such file or folder")
+  expect result_of("run -", extension + "\nextend Ann")
+    == unreadable("line 9: expected `extend GUEST NIGHTS`")
+}
+
+test "a script that ranks a kind that the hotel lacks can't be read" {
+  source = """
     open 2027-01-04
     rooms single 101
     rooms double 201
     upgrades single double suite
     book Ames single 2027-01-04 1
     """
-  stderr = "rack: line 4: no earlier `rooms` line gives the kind suite\n"
-  with_tool(() => {
-    expect run_command("run -", input: input) == CommandResult { exit_code: 2, stderr }
-  })
+  expect result_of("run -", source)
+    == unreadable("line 4: no earlier `rooms` line gives the kind suite")
 }
 
-test "a walkin line with a date can't be read" with scenarios {
-  input = "open 2027-01-04\nrooms single 101\nwalkin Ames single 2027-01-04 1\n"
-  with_tool(() => {
-    expect run_command("run -", input: input) == CommandResult {
-      exit_code: 2,
-      stderr: "rack: line 3: expected `walkin GUEST KIND NIGHTS`\n",
-    }
-  })
+test "a walkin line with a date can't be read" {
+  expect result_of("run -", "open 2027-01-04\nrooms single 101\nwalkin Ames single 2027-01-04 1\n")
+    == unreadable("line 3: expected `walkin GUEST KIND NIGHTS`")
+}
+
+test "a Python desk that double-books stops the run, and nothing is charted" {
+  slip = Slip { guest: "Ann", kind: "twin", room: 0, start: 0, end: 1, status: :expected }
+  Desks.view.answer_next(View { today: 0, slips: [slip, slip], dirty: [false, false] })
+  expect result_of("compare script.txt", extension)
+    == CommandResult { exit_code: 1, stderr: "rack: the Python desk has double-booked a room\n" }
 }
