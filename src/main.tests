@@ -102,6 +102,62 @@ test "compare charts both racks where the desks part ways" {
     """
 }
 
+test "a file may have comments, extra spaces, CR LF and rooms after its upgrades line" {
+  source = """
+    # Monday's shift
+    open 2027-01-04
+    rooms single 101
+    rooms double 201
+    upgrades single double
+    rooms double 202  # opened late
+
+    book Ames single 2027-01-05 1
+    book Berg double 2027-01-05 1
+      book   Costa single 2027-01-05 1   # by phone
+    checkout Ames
+    book Diaz double 2027-01-03 2
+    """
+  expect printed("compare script.txt", source.replace("\n", "\r\n")) == """
+    The desks first part ways at line 10, Mon 2027-01-04: book Costa single 2027-01-05 1
+      Old desk: refused, as it clashes with a booking or a repair
+      New desk: room 202 (upgrade)
+
+    Old desk
+    2027-01     Mon 4    Tue 5    Wed 6    Thu 7    Fri 8    Sat 9    Sun 10
+    101 single  .        -Ames--- .        .        .        .        .
+    201 double  .        -Berg--- .        .        .        .        .
+    202 double  .        .        .        .        .        .        .
+                         ^^^^^^^^
+
+    New desk
+    2027-01     Mon 4    Tue 5    Wed 6    Thu 7    Fri 8    Sat 9    Sun 10
+    101 single  .        -Ames--- .        .        .        .        .
+    201 double  .        -Berg--- .        .        .        .        .
+    202 double  .        -+Costa- .        .        .        .        .
+                         ^^^^^^^^
+
+    Key: -expected-  =checked in=  ~left~  #repair#  . empty  < > goes on  + upgraded  ^ differs
+
+    Refused at both desks:
+    line 11, Mon 2027-01-04: checkout Ames
+      Old desk: refused, as the guest hasn't checked in
+      New desk: refused, as the guest hasn't checked in
+    line 12, Mon 2027-01-04: book Diaz double 2027-01-03 2
+      Old desk: refused, as that night is over
+      New desk: refused, as that night is over
+
+    Totals                      Old desk  New desk
+    Bookings taken                     2         3
+    Extensions granted                 0         0
+    Repairs scheduled                  0         0
+    Refused for want of a room         1         0
+    Moves before arrival               0         0
+    Room nights sold                   0         0
+    Upgraded nights                    0         0
+
+    """
+}
+
 fn unreadable(message: Str) -> CommandResult {
   CommandResult { exit_code: 2, stderr: "rack: {message}\n" }
 }
@@ -122,6 +178,16 @@ test "a script that ranks a kind that the hotel lacks can't be read" {
     """
   expect result_of("run -", source)
     == unreadable("line 4: no earlier `rooms` line gives the kind suite")
+}
+
+test "a script that lists a room twice can't be read" {
+  source = """
+    open 2027-01-04
+    rooms single 101 102
+    rooms double 201 102
+    book Ames single 2027-01-04 1
+    """
+  expect result_of("compare -", source) == unreadable("line 3: room 102 is listed twice")
 }
 
 test "a walkin line with a date can't be read" {

@@ -30,6 +30,89 @@ test "the charts for a refusal show what was refused, even in a later week" {
     """)
 }
 
+test "the parting and the first refusal are each charted, in every week that they need" {
+  expect compare("""
+    open 2027-01-04
+    rooms twin 101 102
+    book Ames twin 2027-01-05 1
+    book Berg twin 2027-01-05 2
+    book Costa twin 2027-01-07 6
+    close
+    repair 101 2027-01-12 1
+    book Diaz twin 2027-01-06 2
+    """)
+    == """
+      The desks first part ways at line 6, Mon 2027-01-04: close
+        Old desk: 0 rooms sold
+        New desk: 0 rooms sold; moved Costa from 101 to 102
+
+      Old desk
+      2027-01   Mon 4    Tue 5    Wed 6    Thu 7    Fri 8    Sat 9    Sun 10
+      101 twin  .        -Ames--- .        -Costa---------------------------->
+                                           ^^^^^^^^ ^^^^^^^^ ^^^^^^^^ ^^^^^^^^
+      102 twin  .        -Berg------------ .        .        .        .
+                                           ^^^^^^^^ ^^^^^^^^ ^^^^^^^^ ^^^^^^^^
+
+      New desk
+      2027-01   Mon 4    Tue 5    Wed 6    Thu 7    Fri 8    Sat 9    Sun 10
+      101 twin  .        -Ames--- .        .        .        .        .
+                                           ^^^^^^^^ ^^^^^^^^ ^^^^^^^^ ^^^^^^^^
+      102 twin  .        -Berg------------ -Costa---------------------------->
+                                           ^^^^^^^^ ^^^^^^^^ ^^^^^^^^ ^^^^^^^^
+
+      Key: -expected-  =checked in=  ~left~  #repair#  . empty  < > goes on  ^ differs
+
+      One first refuses what the other grants at line 7, Tue 2027-01-05: repair 101 2027-01-12 1
+        Old desk: refused, as it clashes with a booking or a repair
+        New desk: done
+
+      Old desk
+      2027-01   Mon 4    Tue 5    Wed 6    Thu 7    Fri 8    Sat 9    Sun 10
+      101 twin  .        -Ames--- .        -Costa---------------------------->
+                                           ^^^^^^^^ ^^^^^^^^ ^^^^^^^^ ^^^^^^^^
+      102 twin  .        -Berg------------ .        .        .        .
+                                           ^^^^^^^^ ^^^^^^^^ ^^^^^^^^ ^^^^^^^^
+
+      New desk
+      2027-01   Mon 4    Tue 5    Wed 6    Thu 7    Fri 8    Sat 9    Sun 10
+      101 twin  .        -Ames--- .        .        .        .        .
+                                           ^^^^^^^^ ^^^^^^^^ ^^^^^^^^ ^^^^^^^^
+      102 twin  .        -Berg------------ -Costa---------------------------->
+                                           ^^^^^^^^ ^^^^^^^^ ^^^^^^^^ ^^^^^^^^
+
+      Old desk
+      2027-01   Mon 11   Tue 12   Wed 13   Thu 14   Fri 15   Sat 16   Sun 17
+      101 twin  <Costa----------- .        .        .        .        .
+                ^^^^^^^^ ^^^^^^^^
+      102 twin  .        .        .        .        .        .        .
+                ^^^^^^^^ ^^^^^^^^
+
+      New desk
+      2027-01   Mon 11   Tue 12   Wed 13   Thu 14   Fri 15   Sat 16   Sun 17
+      101 twin  .        #repair# .        .        .        .        .
+                ^^^^^^^^ ^^^^^^^^
+      102 twin  <Costa----------- .        .        .        .        .
+                ^^^^^^^^ ^^^^^^^^
+
+      Later disagreements:
+      line 8, Tue 2027-01-05: book Diaz twin 2027-01-06 2
+        Old desk: refused, as it clashes with a booking or a repair
+        New desk: room 101
+
+      Night           Sold, old  Sold, new  Gaps, old  Gaps, new
+      Mon 2027-01-04          0          0          1          0
+
+      Totals                      Old desk  New desk
+      Bookings taken                     3         4
+      Extensions granted                 0         0
+      Repairs scheduled                  0         1
+      Refused for want of a room         2         0
+      Moves before arrival               0         1
+      Room nights sold                   0         0
+
+      """
+}
+
 test "a difference that's far off and years long takes just two weeks to show" {
   output = compared("book A twin 5000-01-01 1826211\nrepair 1 9999-12-30 1")
   expect output.count("\nNew desk\n") == 2

@@ -209,6 +209,42 @@ test "an upgraded guest goes back down for another's booking, or after a close" 
       """
 }
 
+test "one guest's drop at the close frees a room for another who booked earlier" {
+  expect run("""
+    open 2027-01-04
+    rooms single 101
+    rooms double 201
+    rooms suite 301
+    upgrades single double suite
+    book Ames single 2027-01-06 1
+    book Berg double 2027-01-06 1
+    book Costa double 2027-01-06 1
+    cancel Berg
+    book Diaz single 2027-01-06 1
+    cancel Ames
+    close
+    """)
+    == """
+      Mon 2027-01-04
+        book Ames single 2027-01-06 1: room 101
+        book Berg double 2027-01-06 1: room 201
+        book Costa double 2027-01-06 1: room 301 (upgrade)
+        cancel Berg: done
+        book Diaz single 2027-01-06 1: room 201 (upgrade)
+        cancel Ames: done
+        close: 0 rooms sold; moved Costa from 301 to 201, Diaz from 201 to 101
+
+      2027-01     Mon 4    Tue 5    Wed 6    Thu 7    Fri 8    Sat 9    Sun 10
+      101 single  .        .        -Diaz--- .        .        .        .
+      201 double  .        .        -Costa-- .        .        .        .
+      301 suite   .        .        .        .        .        .        .
+
+      Rooms to clean: none
+      Key: -expected-  =checked in=  ~left~  #repair#  . empty  < > goes on  + upgraded
+
+      """
+}
+
 test "the old desk never upgrades, but has the same key" {
   expect run_old("""
     open 2027-01-04
