@@ -6,11 +6,12 @@ import ./rack { Slip }
 
 with scenarios
 
-// Runs the tool on a machine with one file, script.txt. That's also its standard input.
+// Runs the tool with a script in the file script.txt, or on standard input if the arguments say -.
 fn result_of(arguments: Str, source: Str) -> CommandResult {
+  input = if arguments.ends_with(" -") { source } else { "" }
   var ending = CommandResult {}
   scenarios.run(main, autostart: false, files: [("script.txt", source)], () => {
-    ending = run_command(arguments, input: source)
+    ending = run_command(arguments, input: input)
   })
 
   ending
