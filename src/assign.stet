@@ -1,8 +1,9 @@
 // The new room assignment. It pencils a request into the rack, and reshuffles if that clashes.
 import ./rack { Night, Rack, Slip, is_sound }
-import ./search { Arrival }
+import ./search
 import ./shortcut
 import ./upgrade
+import ./ways { Arrival }
 
 // `slip` and `room` are positions in the rack. `ready_room` only assigns the room, and leaves
 // checking in to the desk. So does `walk_in`, which is a booking that needs a ready room.
@@ -128,7 +129,7 @@ pub fn best_for_walk_in(before: Rack, two_steps: Rack, ready: [Size]) -> Rack? {
 
   stay = two_steps.slips[before.slips.size]
   var slips = copy two_steps.slips
-  search.undo_needless_moves(before.slips, edit slips)
+  ways.undo_needless_moves(before.slips, edit slips)
   arrival = Arrival { slip: before.slips.size, ready: copy ready }
   usual = with_rooms(before, before.slips + [stay], arrival, true, slips.map(slip => slip.room))
 
@@ -404,7 +405,7 @@ fn with_rooms(
   }
 
   claim may_go_up or nobody_goes_up(rack, result)
-  claim every at, slip in result.slips { search.may_take(arrival, at, slip.room) }
+  claim every at, slip in result.slips { ways.may_take(arrival, at, slip.room) }
 
   slips = List.filled_by(wanted.size, at => Slip { ..wanted[at], room: found[at] })
   for at, was in wanted {
@@ -416,7 +417,7 @@ fn with_rooms(
       panic("the search made a move that isn't allowed")
     }
 
-    if not search.may_take(arrival, at, slips[at].room) {
+    if not ways.may_take(arrival, at, slips[at].room) {
       panic("the search chose a room that isn't ready")
     }
   }

@@ -5,7 +5,8 @@
 // again, and backs up at a dead end. It only says no if there's no way, but may have to give up.
 import ./pricing { Guest, Market }
 import ./rack { Slip }
-import ./search { Arrival, GaveUp }
+import ./sweep
+import ./ways { Arrival, GaveUp }
 
 // This is a few seconds' work. It's a count and not a time, so that a script always ends the same.
 pub const max_looks = 300_000_000
@@ -26,12 +27,12 @@ pub fn find_rooms(
   var moved = copy slips
   for pool, buyers in sold.buyers.group_by(buyer => buyer.favorite().pool) {
     movable = buyers.map(buyer => buyer.slip)
-    if not search.fill(pools[pool].openings, movable, arrival, 0, edit moved) {
+    if not sweep.fill(pools[pool].openings, movable, arrival, 0, edit moved) {
       panic("the pool has a room for each guest on each night")
     }
   }
 
-  search.undo_needless_moves(slips, edit moved)
+  ways.undo_needless_moves(slips, edit moved)
   moved.map(slip => slip.room)
 }
 

@@ -91,7 +91,7 @@ test "in small tangles, it agrees with a search that never gives up" {
   rooms = List.filled_by(8, at => Size(at))
   for _ in 0..200 {
     slips = tangle(edit rng, rng.sample(rooms, 8), 18)
-    is_possible = search.find_quickly(rooms, slips, none, Int.max_value()) is not none
+    is_possible = sweep.find_quickly(rooms, slips, none, Int.max_value()) is not none
     expect is_untangled(rooms, slips) == is_possible
     endings.push(is_possible)
   }

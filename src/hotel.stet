@@ -7,7 +7,7 @@ import ./downgrade
 import ./gaps
 import ./rack { Night, Rack, Room }
 import ./ranking { Ranking }
-import ./search { Arrival }
+import ./ways { Arrival }
 
 // `rack` leaves out guests who have left and repairs that are over.
 pub type Hotel {

@@ -2,7 +2,7 @@
 // code that it checks.
 import ./assign { Request }
 import ./rack { Rack, Room, Slip }
-import ./search { Arrival }
+import ./ways { Arrival }
 
 pub fn share_a_night(a: Slip, b: Slip) -> Bool {
   for night in a.start..a.end {

@@ -6,7 +6,7 @@
 // leads either to shares that fit, or to prices which show that nothing does. (It's the primal-dual
 // hybrid gradient method for a linear program.)
 import ./rack { Slip }
-import ./search { Arrival, Opening }
+import ./ways { Arrival, Opening }
 
 // Each round goes this much further than it has to, which saves rounds. It has to be under 2.
 const overshoot = 1.8
@@ -20,7 +20,7 @@ pub data Pool { kind: Int, openings: List<Opening> }
 pub fn pools_in(kinds: [List<Size>], slips: [Slip]) -> List<Pool>? {
   var pools = List<Pool>()
   for kind, rooms in kinds {
-    for _, openings in (try search.openings_in(rooms, slips)).group_by(opening => opening.end) {
+    for _, openings in (try ways.openings_in(rooms, slips)).group_by(opening => opening.end) {
       pools.push(Pool { kind, openings })
     }
   }
@@ -56,7 +56,7 @@ pub fn Market.new(
       steps = if max_steps is none { 0 } else { max(pool.kind - guest.held, 0) }
       if pool.kind < guest.booked or steps > (max_steps else 0) { continue }
       if pool.openings.any(
-        one => one.fits(slips[guest.slip]) and search.may_take(arrival, guest.slip, one.room)
+        one => one.fits(slips[guest.slip]) and ways.may_take(arrival, guest.slip, one.room)
       ) {
         takers.push((at, steps))
       }

@@ -1,31 +1,11 @@
 // Finds rooms for bookings that clash, by moving guests who haven't arrived.
 //
-// It places the guests in order of arrival, tries the least disturbing room first, and backs up at
-// a dead end. It only says no if there's no way. Without repairs in the future it never meets a
-// dead end. With them the problem is NP-complete, so it looks ahead, and if it still meets many,
-// it leaves the problem to the auction.
+// The sweep goes first, and leaves the problem to the auction if it meets many dead ends.
 import ./auction
 import ./pricing { Guest }
 import ./rack { Slip }
-
-// A search that gets past this many seldom ends soon, and the auction is then quicker.
-pub const max_dead_ends = 200
-
-pub data GaveUp {}
-
-// A guest at the desk, by the position of their slip. They have to get one of the `ready` rooms.
-pub data Arrival { slip: Size, ready: List<Size> }
-
-// A run of nights on which a room is free. `start` rises as stays are placed in it.
-pub data Opening { room: Size, start: Int, end: Int }
-
-pub fn Opening.fits(self, stay: Slip) -> Bool { @start <= stay.start and stay.end <= @end }
-
-// Only the guest at the desk needs a room that's ready.
-pub fn may_take(arrival: Arrival?, slip: Int, room: Size) -> Bool {
-  guest = arrival else return true
-  slip != guest.slip or guest.ready.has(room)
-}
+import ./sweep
+import ./ways { Arrival }
 
 // What the search looks for: the same slips with no clash, where only expected guests in `rooms`
 // have moved, and only among `rooms`. The slips in other rooms are left out of account.
@@ -35,7 +15,7 @@ pub spec fn is_solution(rooms: [Size], slips: [Slip], arrival: Arrival?, moved: 
       moved[at] == Slip { ..slip, room: moved[at].room }
         and rooms.has(moved[at].room)
         and (moved[at].room == slip.room or slip.status == :expected)
-        and may_take(arrival, at, moved[at].room)
+        and ways.may_take(arrival, at, moved[at].room)
         and every other in 0..at { not moved[at].clashes(moved[other]) }
     }
   }
@@ -43,178 +23,9 @@ pub spec fn is_solution(rooms: [Size], slips: [Slip], arrival: Arrival?, moved: 
 
 // Returns the room of each slip in a solution, or none if there isn't one.
 pub fn find_rooms(rooms: [Size], slips: [Slip], arrival: Arrival? = none) -> List<Size>? {
-  find_quickly(rooms, slips, arrival) catch _ {
+  sweep.find_quickly(rooms, slips, arrival) catch _ {
     var looks_left = auction.max_looks
-    guests = expected_in(rooms, slips).map(slip => Guest { slip })
+    guests = sweep.expected_in(rooms, slips).map(slip => Guest { slip })
     auction.find_rooms([copy rooms], slips, guests, arrival, none, edit looks_left)
-  }
-}
-
-// The same, but gives up after `patience` dead ends.
-pub fn find_quickly(
-  rooms: [Size],
-  slips: [Slip],
-  arrival: Arrival? = none,
-  patience: Int = max_dead_ends,
-) -> List<Size>? {
-  // Anyone may be put back where they started, so the guest at the desk starts in a ready room.
-  require if arrival is some(guest) { guest.ready.has(slips[guest.slip].room) }
-
-  var moved = copy slips
-  openings = try openings_in(rooms, slips)
-  if not fill(openings, expected_in(rooms, slips), arrival, patience, edit moved) { return none }
-  undo_needless_moves(slips, edit moved)
-  moved.map(slip => slip.room)
-}
-
-fn expected_in(rooms: [Size], slips: [Slip]) -> List<Size> {
-  var found = List<Size>()
-  for at, slip in slips {
-    if slip.status == :expected and rooms.has(slip.room) { found.push(at) }
-  }
-
-  found
-}
-
-// Returns none if the slips that can't move clash with each other.
-pub fn openings_in(rooms: [Size], slips: [Slip]) -> List<Opening>? {
-  var openings = List<Opening>()
-  for room in rooms {
-    var start = Int.min_value()
-    pinned = slips.filter(slip => slip.room == room and slip.status != :expected)
-    for slip in pinned.sorted_by(slip => slip.start) {
-      if slip.start < start { return none }
-      openings.push(Opening { room, start, end: slip.start })
-      start = slip.end
-    }
-
-    openings.push(Opening { room, start, end: Int.max_value() })
-  }
-
-  openings
-}
-
-// Moves the slips at the positions `movable` into the openings. Returns false if they don't fit.
-pub fn fill(
-  openings: [Opening],
-  movable: [Size],
-  arrival: Arrival?,
-  patience: Int,
-  edit slips: List<Slip>,
-) -> Bool {
-  // Only the first stay can be choosy about its room. The guest at the desk is due today, and the
-  // close has released anyone who was due before that.
-  order = movable.sorted_by(at => (slips[at].start, at != arrival?.slip))
-  first_guest = if arrival is some(guest) and movable.has(guest.slip) { arrival } else { none }
-  if first_guest is some(guest) and order.first() != guest.slip {
-    panic("the guest at the desk isn't the first who's due")
-  }
-
-  rooms = solve(openings, order.map(at => slips[at]), first_guest, patience) else return false
-  for index, room in rooms { slips[order[index]].room = room }
-  true
-}
-
-// The search's place at one stay: the openings that it found, and which it has yet to try.
-type Level { openings: List<Opening>, untried: List<Size> }
-
-// Returns a room for each of the stays, which are in order of arrival. If a guest is at the desk,
-// theirs is the first.
-fn solve(openings: [Opening], stays: [Slip], arrival: Arrival?, patience: Int) -> List<Size>? {
-  last_arrival = stays.last()?.start else return []
-  if not has_hope(openings, stays, last_arrival) { return none }
-
-  first_choices = choices(openings, stays, arrival)
-  var levels: List<Level> = [Level { openings: copy openings, untried: first_choices }]
-  var rooms = List<Size>(), seen = Set<(Size, List<(Int, Int)>)>(), dead_ends = 0
-  loop {
-    stay = stays[rooms.size]
-    edit level = levels[rooms.size]
-    some(choice) = level.untried.pop() else {
-      _ = levels.pop()
-      _ = try rooms.pop()
-      continue
-    }
-
-    room = level.openings[choice].room
-    rest = stays[rooms.size + 1..]
-    next = rest.first() else return rooms + [room]
-
-    var left = copy level.openings
-    left[choice].start = stay.end
-    left.retain(opening => max(opening.start, next.start) < opening.end)
-
-    // Later stays can't tell rooms apart, so a shape that was a dead end once is one again.
-    shape = left.map(opening => (max(opening.start, next.start), opening.end)).sorted()
-    if seen.add((rest.size, shape)) and has_hope(left, rest, stay.end) {
-      rooms.push(room)
-      untried = choices(left, rest)
-      levels.push(Level { openings: left, untried })
-    } else {
-      dead_ends += 1
-      if dead_ends > patience { fail GaveUp {} }
-    }
-  }
-}
-
-// Returns the positions of the openings to try for the first of the stays, with the best one last.
-// `arrival` is given if that stay's guest is at the desk.
-fn choices(openings: [Opening], stays: [Slip], arrival: Arrival? = none) -> List<Size> {
-  stay = stays[0]
-  var displaced = Map<Size, Int>(), fitting = List<Size>()
-  for later in stays[1..] {
-    if later.start >= stay.end { break }
-    displaced.increment(later.room)
-  }
-
-  for at, opening in openings {
-    if arrival is some(guest) and not guest.ready.has(opening.room) { continue }
-    if opening.fits(stay) { fitting.push(at) }
-  }
-
-  fitting.sort_by(at => (displaced.get(openings[at].room) else 0, openings[at].room != stay.room))
-
-  // Openings that end together fit the same later stays, so one of them is enough to try.
-  var ends = Set<Int>()
-  fitting.filter(at => ends.add(openings[at].end)).reversed()
-}
-
-// Looks at each night up to `last_night` by itself. False means that the stays can't be placed.
-fn has_hope(openings: [Opening], stays: [Slip], last_night: Int) -> Bool {
-  var present = List<Slip>()
-  for at, stay in stays {
-    present.push(stay)
-    if stays.get(at + 1)?.start == stay.start { continue }
-    present.retain(other => other.end > stay.start)
-    if not each_has_an_opening(openings, present) { return false }
-    if stay.start > last_night { break }
-  }
-
-  true
-}
-
-// The stays share a night, so each needs an opening of its own. They're in order of arrival, so
-// it's never a mistake to give each the one that ends soonest.
-fn each_has_an_opening(openings: [Opening], stays: [Slip]) -> Bool {
-  var free = openings.sorted_by(opening => opening.end)
-  for stay in stays {
-    at = free.find_where(opening => opening.fits(stay)) else return false
-    _ = free.remove(at)
-  }
-
-  true
-}
-
-// The search may move a guest out of the way of someone who then goes elsewhere.
-pub fn undo_needless_moves(before: [Slip], edit moved: List<Slip>) {
-  var is_settled = false
-  while not is_settled {
-    is_settled = true
-    for at, slip in before {
-      if moved[at].room != slip.room and not moved.any(other => other.clashes(slip)) {
-        moved[at].room = slip.room
-        is_settled = false
-      }
-    }
   }
 }

@@ -64,7 +64,7 @@ test "agrees with trying every room, in a tight hotel" {
     }
 
     if check_against_model(4, slips) { solved += 1 } else { unsolved += 1 }
-    _ = find_quickly([0, 1, 2, 3], slips, patience: 0) catch _ { with_dead_end += 1 }
+    _ = sweep.find_quickly([0, 1, 2, 3], slips, patience: 0) catch _ { with_dead_end += 1 }
   }
 
   expect solved > 100 and unsolved > 100 and with_dead_end > 20
@@ -113,10 +113,10 @@ test "without repairs, there's never a dead end" (wishes: List<Wish>) {
     Slip { guest: "", kind: "", room: wish.room, start, end: start + wish.nights, status }
   })
 
-  _ = find_quickly([0, 1, 2], slips, patience: 0)
+  _ = sweep.find_quickly([0, 1, 2], slips, patience: 0)
 
   (with_guest, arrival) = with_arrival(slips, 2, [2, 1])
-  _ = find_quickly([0, 1, 2], with_guest, arrival, patience: 0)
+  _ = sweep.find_quickly([0, 1, 2], with_guest, arrival, patience: 0)
 }
 
 // Without looking ahead, the search took most of a minute over single bookings like these.

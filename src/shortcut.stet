@@ -4,7 +4,7 @@
 // the next, until dozens have moved. So this tries every way with one move, then with two, and so
 // on. Each round is many times the work of the last, so in a large hotel it only finds short ways.
 import ./rack { Rack, Slip }
-import ./search { Arrival }
+import ./ways { Arrival }
 
 // A try is one room for one guest. This is enough for every way of up to three moves among thirty
 // rooms that the guests are allowed, or of two among ninety.
@@ -90,7 +90,7 @@ fn Board.can_settle(edit self, waiting: [Size], moves: Int, steps: Int) -> Bool 
     if steps_left < 0 { break }
     if @room_ranks[room] < @booked_ranks[at] { continue }
     if room != slip.room and slip.status != :expected { continue }
-    if not search.may_take(@arrival, at, room) { continue }
+    if not ways.may_take(@arrival, at, room) { continue }
     if @tries_left == 0 { return false }
     @tries_left -= 1
 

@@ -1,6 +1,6 @@
 // Finds rooms for bookings that clash, when guests may change their kind of room.
 //
-// This only chooses each guest's kind, and leaves the rooms within a kind to the search. Everyone
+// This only chooses each guest's kind, and leaves the rooms within a kind to the sweep. Everyone
 // keeps the kind that they hold until one is too full. Then one of its guests goes down, or goes
 // up, or has to stay, and each of those is tried in turn. That settles most requests at once. If it
 // takes long, as it may with many repairs, the auction takes over.
@@ -8,7 +8,8 @@ import ./auction { max_looks }
 import ./pricing { Guest }
 import ./rack { Rack, Slip }
 import ./ranking { Span }
-import ./search { Arrival, GaveUp }
+import ./sweep
+import ./ways { Arrival, GaveUp }
 
 // A search that gets past this many seldom ends soon, and the auction is then quicker.
 const max_dead_ends = 30
@@ -25,7 +26,7 @@ pub spec fn is_solution(rack: Rack, wanted: [Slip], arrival: Arrival?, moved: Ra
     and every at, slip in wanted {
       moved.slips[at] == Slip { ..slip, room: moved.slips[at].room }
         and (moved.slips[at].room == slip.room or slip.status == :expected)
-        and search.may_take(arrival, at, moved.slips[at].room)
+        and ways.may_take(arrival, at, moved.slips[at].room)
     }
 }
 
@@ -203,7 +204,7 @@ fn Puzzle.give_rooms(edit self, kinds: [Int]) -> List<Size>? {
   var moved = copy @slips
   for kind in 0..@rooms.size {
     group = @ranked.filter(at => kinds[at] == kind)
-    found = @rooms_for(group, kind, search.max_dead_ends) else {
+    found = @rooms_for(group, kind, sweep.max_dead_ends) else {
       @learn_from(group, kind)
       return none
     }
@@ -211,7 +212,7 @@ fn Puzzle.give_rooms(edit self, kinds: [Int]) -> List<Size>? {
     for index, at in group { moved[at].room = found[index] }
   }
 
-  search.undo_needless_moves(@slips, edit moved)
+  ways.undo_needless_moves(@slips, edit moved)
   moved.map(slip => slip.room)
 }
 
@@ -245,11 +246,11 @@ fn Puzzle.rooms_for(self, group: [Size], kind: Int, patience: Int) -> List<Size>
 
     var slip = copy @slips[at]
     if not rooms.has(slip.room) {
-      slip.room = try rooms.first_where(room => search.may_take(@arrival, at, room))
+      slip.room = try rooms.first_where(room => ways.may_take(@arrival, at, room))
     }
 
     slips.push(slip)
   }
 
-  search.find_quickly(rooms, slips, arrival, patience)
+  sweep.find_quickly(rooms, slips, arrival, patience)
 }
