@@ -65,9 +65,9 @@ pub fn place(edit rack: Rack, request: Request) -> Verdict {
   // solution to the very problem that it was given.
   claim every other: Rack {
     if result == :no_room and is_way(old rack, request, other) {
-      (last search.find_rooms(rooms, slips, arrival) returned none
+      (last search.within_kind(rooms, slips, arrival) returned none
           and search.is_solution(rooms, slips, arrival, other.slips))
-        or (last upgrade.find_rooms(before, wanted, guest, max_steps, _) returned none
+        or (last upgrade.across_kinds(before, wanted, guest, max_steps, _) returned none
           and max_steps is none
           and upgrade.is_solution(before, wanted, guest, other))
     }
@@ -79,13 +79,13 @@ pub fn place(edit rack: Rack, request: Request) -> Verdict {
     if is_way(old rack, request, other)
         and nobody_goes_up(old rack, other)
         and not nobody_goes_up(old rack, rack) {
-      any upgrade.find_rooms(before, wanted, guest, max_steps, _) returned none {
+      any upgrade.across_kinds(before, wanted, guest, max_steps, _) returned none {
         before == old rack and max_steps == 0 and upgrade.is_solution(before, wanted, guest, other)
       }
     }
   }
 
-  claim (result == :gave_up) == (any_way failed _ and shortcut.shortest_way returned none)
+  claim (result == :gave_up) == (search.any_way failed _ and shortcut.shortest_way returned none)
 
   (wanted, asker) = pencil_in(rack, request) else return :no_room
   if Rack.of(rack.rooms, wanted, rack.ranking) is some(unmoved) {
@@ -157,8 +157,6 @@ fn cost(before: Rack, after: Rack) -> (Int, Int) {
   (before.steps_in(after.slips, way), before.moves_in(way))
 }
 
-// The search goes first, as it's quick to rule out a full hotel. If it gives up, no way is known,
-// but there may still be a short one.
 fn reshuffle(
   edit rack: Rack,
   wanted: [Slip],
@@ -166,37 +164,10 @@ fn reshuffle(
   arrival: Arrival?,
   may_go_up: Bool,
 ) -> Verdict {
-  var known: List<Size>? = some(
-    any_way(rack, wanted, asker, arrival, may_go_up) else return :no_room
-  ) catch _ {
-    none
-  }
-
-  var max_steps = if may_go_up { Int.max_value() } else { 0 }
-  if may_go_up and known is some(first) {
-    best = upgrade.with_fewest_steps(rack, wanted, arrival, first)
-    max_steps = rack.steps_in(wanted, best)
-    known = best
-  }
-
-  way = shortcut.shortest_way(rack, wanted, asker, known, arrival, max_steps) else return :gave_up
+  found = search.best_way(rack, wanted, asker, arrival, may_go_up) catch _ { return :gave_up }
+  way = found else return :no_room
   rack = with_rooms(rack, wanted, arrival, may_go_up, way)
   :placed
-}
-
-fn any_way(
-  rack: Rack,
-  wanted: [Slip],
-  asker: Size,
-  arrival: Arrival?,
-  may_go_up: Bool,
-) -> List<Size>? {
-  kind = wanted[asker].kind
-  if not rack.ranking.lists(kind) {
-    return search.find_rooms(rack.rooms_of_kind(kind), wanted, arrival)
-  }
-
-  upgrade.find_rooms(rack, wanted, arrival, if may_go_up { none } else { 0 })
 }
 
 // `other` grants the request, and differs from `rack` in nothing else but expected guests' rooms.

@@ -13,7 +13,7 @@ pub const max_looks = 300_000_000
 
 // `kinds` has the rooms of each rank, and only `guests` may move. Returns the room of each slip,
 // within any `max_steps` up in all, or none if there's no such way.
-pub fn find_rooms(
+pub fn allot_rooms(
   kinds: [List<Size>],
   slips: [Slip],
   guests: [Guest],

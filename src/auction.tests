@@ -7,7 +7,7 @@ import ./sketch { for_sale, rack_after, ranked_clash }
 fn steps_found(rack: Rack, wanted: [Slip], arrival: Arrival?, max_steps: Int?) -> Int? {
   (kinds, guests) = for_sale(rack, wanted)
   var looks_left = max_looks
-  way = try find_rooms(kinds, wanted, guests, arrival, max_steps, edit looks_left)
+  way = try allot_rooms(kinds, wanted, guests, arrival, max_steps, edit looks_left)
   if arrival is some(guest) { expect guest.ready.has(way[guest.slip]) }
   model.cost_of(rack, rack_after(rack, wanted, way).slips).0
 }
@@ -79,7 +79,7 @@ fn empty_hotel(room_count: Size) -> Rack {
 fn is_untangled(rooms: [Size], slips: [Slip]) -> Bool {
   hotel = empty_hotel(rooms.size)
   var looks_left = max_looks
-  way = find_rooms([copy rooms], slips, for_sale(hotel, slips).1, none, none, edit looks_left)
+  way = allot_rooms([copy rooms], slips, for_sale(hotel, slips).1, none, none, edit looks_left)
     else return false
   _ = rack_after(hotel, slips, way)
   true
@@ -126,5 +126,5 @@ test "an auction that runs out of looks gives up, and doesn't say no" (seed: u32
   if steps_found(rack, wanted, none, none) is none { return }
   (kinds, guests) = for_sale(rack, wanted)
   var looks_left = 100
-  expect find_rooms(kinds, wanted, guests, none, none, edit looks_left) fails GaveUp {}
+  expect allot_rooms(kinds, wanted, guests, none, none, edit looks_left) fails GaveUp {}
 }

@@ -9,7 +9,7 @@ data Wish { room: SmallRoom, start: SmallNight, nights: Length, status: Status }
 
 // Returns whether there was a way.
 fn check_against_model(room_count: Size, slips: [Slip]) -> Bool {
-  found = find_rooms(List.filled_by(room_count, at => Size(at)), slips)
+  found = within_kind(List.filled_by(room_count, at => Size(at)), slips)
   hotel = List.filled(room_count, Room { number: "", kind: "" })
   expect (found is not none) == can_place(hotel, slips)
   rooms = found else return false
@@ -89,7 +89,7 @@ test "finds a ready room whenever checking the guest in to one would leave a way
 
     (slips, arrival) = with_arrival(others, 1 + rng.below(3), [rng.below(4), rng.below(4)])
     guest = slips[arrival.slip]
-    found = find_rooms([0, 1, 2, 3], slips, arrival)
+    found = within_kind([0, 1, 2, 3], slips, arrival)
     expect (found is not none) == arrival.ready.any(room => {
       can_place(hotel, others + [Slip { ..guest, room, status: :in_house }])
     })
@@ -130,7 +130,7 @@ test "doesn't give up on twenty rooms that each have a repair, as they sell out"
       end = start + 1 + rng.below(if at < 20 { 2 } else { 7 })
       status: Status = if at < 20 { :repair } else { :expected }
       wanted = slips + [Slip { guest: "", kind: "", room: at % 20, start, end, status }]
-      found = find_rooms(rooms, wanted) else continue
+      found = within_kind(rooms, wanted) else continue
       slips = List.filled_by(wanted.size, index => Slip { ..wanted[index], room: found[index] })
     }
 
@@ -159,5 +159,5 @@ test "a large hotel that's known to have a way is never called full" (seed: u32)
     }
   }
 
-  expect find_rooms(List.filled_by(12, at => Size(at)), slips) is not none
+  expect within_kind(List.filled_by(12, at => Size(at)), slips) is not none
 }

@@ -1,6 +1,6 @@
 // Looks for the way to grant a request that moves the fewest guests.
 //
-// The search is good at telling whether there's a way, but each guest that it moves may push out
+// The other searches tell whether there's a way, but each guest that they move may push out
 // the next, until dozens have moved. So this tries every way with one move, then with two, and so
 // on. Each round is many times the work of the last, so in a large hotel it only finds short ways.
 import ./rack { Rack, Slip }

@@ -32,15 +32,16 @@ pub spec fn is_solution(rack: Rack, wanted: [Slip], arrival: Arrival?, moved: Ra
 
 // Returns the room of each slip, within any `max_steps` up in all, or none if there's no such way.
 // `wanted` is the rack's slips with a request pencilled in. Its guest may be put back where they
-// started, so that has to be a room that takes as few steps as any that they could get.
-pub fn find_rooms(
+// started, so that has to be a room that takes as few steps as any that they could get. It
+// gives up after that many `looks`.
+pub fn across_kinds(
   rack: Rack,
   wanted: [Slip],
   arrival: Arrival?,
   max_steps: Int?,
-  patience: Int = max_looks,
+  looks: Int = max_looks,
 ) -> List<Size>? {
-  var puzzle = Puzzle.new(rack, wanted, arrival, patience)
+  var puzzle = Puzzle.new(rack, wanted, arrival, looks)
   puzzle.solve(max_steps)
 }
 
@@ -115,7 +116,7 @@ fn Puzzle.solve(edit self, max_steps: Int?) -> List<Size>? {
     guests = @ranked
       .filter(at => @slips[at].status == :expected)
       .map(slip => Guest { slip, booked: @allowed[slip].low, held: @held[slip] })
-    auction.find_rooms(@rooms, @slips, guests, @arrival, max_steps, edit @looks_left)
+    auction.allot_rooms(@rooms, @slips, guests, @arrival, max_steps, edit @looks_left)
   }
 }
 

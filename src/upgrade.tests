@@ -16,14 +16,14 @@ fn check_against_model(seed: u32) -> Int? {
   budgets: List<Int?> = [0, 1, 2, 3, none]
   for max_steps in budgets {
     is_enough = fewest is some(steps) and steps <= (max_steps else steps)
-    found = find_rooms(rack, wanted, none, max_steps)
+    found = across_kinds(rack, wanted, none, max_steps)
     expect (found is not none) == is_enough
     if found is some(way) {
       expect steps_taken(rack, wanted, way) <= (max_steps else Int.max_value())
     }
   }
 
-  if fewest != 0 and find_rooms(rack, wanted, none, none) is some(known) {
+  if fewest != 0 and across_kinds(rack, wanted, none, none) is some(known) {
     expect steps_taken(rack, wanted, with_fewest_steps(rack, wanted, none, known)) == fewest
   }
 
@@ -52,7 +52,7 @@ test "finds a ready room for a guest at the desk just when trying every room doe
         .first_where(room => arrival.ready.has(room))
       else continue
     fewest = model.least_cost(rack, wanted, arrival)?.0
-    found = find_rooms(rack, wanted, arrival, fewest)
+    found = across_kinds(rack, wanted, arrival, fewest)
     expect found.map(way => steps_taken(rack, wanted, way)) == fewest
     if found is some(way) { expect arrival.ready.has(way[slip]) }
     if fewest is none { unsolved += 1 } else { solved += 1 }
@@ -83,8 +83,8 @@ fn sell_out(seed: u32, kind_count: Size) -> Int {
       status: if is_repair { :repair } else { :expected },
     })
 
-    found = find_rooms(rack, wanted, none, 0, max_looks / 10)
-      else find_rooms(rack, wanted, none, none, max_looks / 10)
+    found = across_kinds(rack, wanted, none, 0, max_looks / 10)
+      else across_kinds(rack, wanted, none, none, max_looks / 10)
     if found is some(way) { rack = rack_after(rack, wanted, way) } else { refusals += 1 }
   }
 
