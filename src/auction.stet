@@ -11,6 +11,28 @@ import ./ways { Arrival, GaveUp }
 // This is a few seconds' work. It's a count and not a time, so that a script always ends the same.
 pub const max_looks = 300_000_000
 
+// The numbers below only steer the search. None is exact: nearby values make little difference to
+// how long test/hard_hotels.py takes, though it may change which rooms a hard request gets. The
+// limits and the tolerance are for the first attempt, and each later one takes twice the care.
+
+// The market is checked once in this many rounds, since a check costs about as much as a round.
+const rounds_per_check = 10
+
+// Shares that are slow to fit still show who's split, so settling stops after this many checks.
+const max_checks = 40
+
+// The market has settled once no night is oversold by this much of a room. Only the favorites have
+// to fit, so it needn't be exact.
+const tolerance = 0.05
+
+// The market is seldom wrong, so this many dead ends suggest that an early choice was, and that
+// starting again is quicker than backing up to it.
+const max_dead_ends = 4
+
+// A guest with less than this share in their favorite is split. Placing one who isn't tells the
+// market nothing new, and as shares only approach 1, the line is a little below that.
+const whole_share = 0.95
+
 // `kinds` has the rooms of each rank, and only `guests` may move. Returns the room of each slip,
 // within any `max_steps` up in all, or none if there's no such way.
 pub fn allot_rooms(
@@ -76,7 +98,7 @@ fn attempt(
 
       blame[buyer] += nights[buyer]
       dead_ends += 1
-      if dead_ends >= 4 * care { fail OutOfPatience {} }
+      if dead_ends >= max_dead_ends * care { fail OutOfPatience {} }
     }
   }
 
@@ -91,20 +113,20 @@ fn next_to_place(market: Market, blame: [Int]) -> Size? {
     .filter(at => market.buyers[at].offers.size > 1)
     .max_by(at => {
       share = market.buyers[at].favorite().share
-      (share < 0.95, share * F64(blame[at]))
+      (share < whole_share, share * F64(blame[at]))
     })
 }
 
 // Haggles until the shares nearly fit, or for long enough. False means that there's no way.
 fn settle(edit market: Market, care: Int, edit looks_left: Int) -> Bool {
-  for _ in 0..40 * care {
-    looks_left -= 10 * market.looks()
+  for _ in 0..max_checks * care {
+    looks_left -= rounds_per_check * market.looks()
     if looks_left < 0 { fail GaveUp {} }
 
     var excess = 0.0
-    for _ in 0..10 { excess = market.haggle() }
+    for _ in 0..rounds_per_check { excess = market.haggle() }
     if market.is_oversold() { return false }
-    if excess < 0.05 / F64(care) { break }
+    if excess < tolerance / F64(care) { break }
   }
 
   true

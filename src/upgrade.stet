@@ -17,6 +17,10 @@ const max_dead_ends = 30
 // Nor is it worth placing more slips than this in all, just to learn why some didn't fit.
 const max_trials = 3_000
 
+// Each of those trials gets half the sweep's usual dead ends. There are many trials, and one that
+// gives up only leaves a limit less sharp.
+const trial_patience = 100
+
 // What the search looks for, steps aside: a rack with the same slips, where only expected guests
 // have moved.
 pub spec fn is_solution(rack: Rack, wanted: [Slip], arrival: Arrival?, moved: Rack) -> Bool {
@@ -228,7 +232,7 @@ fn Puzzle.learn_from(edit self, group: [Size], kind: Int) {
       others = crowd.filter(at => not batch.has(at))
       @trials_left -= others.size
       if @trials_left < 0 { fail GaveUp {} }
-      found = @rooms_for(others, kind, patience: 100) catch _ { continue }
+      found = @rooms_for(others, kind, trial_patience) catch _ { continue }
       if found is none { crowd = others }
     }
   }
