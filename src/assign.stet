@@ -116,47 +116,6 @@ fn arrival_for(request: Request, asker: Size) -> Arrival? {
   }
 }
 
-// `two_steps` is `before` once a walk-in has been booked, and then moved to a ready room. Each of
-// those was the best by itself, but the booking may have made way in a room that they then didn't
-// get. Returns the best rack for the whole request, or none if a search gave up and the two steps
-// have an upgrade, which may be needless.
-pub fn best_for_walk_in(before: Rack, two_steps: Rack, ready: [Size]) -> Rack? {
-  require two_steps.slips.size == before.slips.size + 1
-  require two_steps.slips[before.slips.size].status == :expected
-  claim if result is some(plan) {
-    is_way(before, walk_in_for(two_steps.slips[before.slips.size], ready), plan)
-  }
-
-  stay = two_steps.slips[before.slips.size]
-  var slips = copy two_steps.slips
-  ways.undo_needless_moves(before.slips, edit slips)
-  arrival = Arrival { slip: before.slips.size, ready: copy ready }
-  usual = with_rooms(before, before.slips + [stay], arrival, true, slips.map(slip => slip.room))
-
-  var plan = copy before
-  match place(edit plan, walk_in_for(stay, ready)) {
-    :no_room => panic("booking and checking in found a way")
-    :gave_up => return if cost(before, usual).0 == 0 { usual } else { none }
-    :placed => {}
-  }
-
-  // Past the limits of the searches, the usual way may be the cheaper. It also wins a tie, unless
-  // nobody moves, when the room has to be the first that's free.
-  (steps, moves) = cost(before, plan)
-  is_tie = (steps, moves) == cost(before, usual)
-  if (steps, moves) < cost(before, usual) or (is_tie and moves == 0) { plan } else { usual }
-}
-
-fn walk_in_for(stay: Slip, ready: [Size]) -> Request {
-  :walk_in(stay.guest, stay.kind, stay.start, stay.end, copy ready)
-}
-
-// Steps up, and then moves.
-fn cost(before: Rack, after: Rack) -> (Int, Int) {
-  way = after.slips.map(slip => slip.room)
-  (before.steps_in(after.slips, way), before.moves_in(way))
-}
-
 fn reshuffle(
   edit rack: Rack,
   wanted: [Slip],
@@ -171,7 +130,7 @@ fn reshuffle(
 }
 
 // `other` grants the request, and differs from `rack` in nothing else but expected guests' rooms.
-spec fn is_way(rack: Rack, request: Request, other: Rack) -> Bool {
+pub spec fn is_way(rack: Rack, request: Request, other: Rack) -> Bool {
   other.rooms == rack.rooms
     and other.ranking == rack.ranking
     and is_granted(request, rack.slips.size, other)
@@ -360,7 +319,7 @@ spec fn is_free(rack: Rack, room: Int, start: Int, end: Int) -> Bool {
 }
 
 // The searches and the shortcut aren't proved, so this checks their answer.
-fn with_rooms(
+pub fn with_rooms(
   rack: Rack,
   wanted: [Slip],
   arrival: Arrival?,

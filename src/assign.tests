@@ -1,4 +1,5 @@
 import random
+import ./hotel
 import ./model
 import ./rack { Room }
 import ./ranking { Ranking }
@@ -409,7 +410,8 @@ fn check_walk_in(seed: u32) -> Bool {
   expect (verdict == :placed) == (least is not none)
   if verdict != :placed { return false }
 
-  plan = best_for_walk_in(before, usual, ready) else panic("so small a search doesn't give up")
+  plan =
+    hotel.best_for_walk_in(before, usual, ready) else panic("so small a search doesn't give up")
   expect model.cost_of(before, plan.slips) == least and ready.has(plan.slips[guest.slip].room)
   if least?.1 == 0 {
     expect plan.slips[guest.slip].room == model.lowest_free_room(before, before.slips, stay, ready)

@@ -5,7 +5,7 @@ import ./rack { Night, Room, Slip }
 
 pub type NightCount = Int where it >= 1
 
-// Python has no `walk_in`. The Hotel makes one out of a booking and a check-in.
+// Python has no `walk_in`. walk_in.stet makes one out of a booking and a check-in.
 pub type Operation =
   | book(guest: Text, kind: Text, arrival: time.Date, nights: NightCount)
   | extend(guest: Text, nights: NightCount)

@@ -1,11 +1,13 @@
 // A hotel at work: a Python desk, and its rack as Stet last saw it. Nothing is proved about Python,
 // so the rack is read back and checked after every operation.
+part walk_in
+
 import time
-import ./assign
+import ./assign { Request }
 import ./desk { Assigner, Desk, Desks, NightCount, Operation, Reply }
 import ./downgrade
 import ./gaps
-import ./rack { Night, Rack, Room }
+import ./rack { Night, Rack, Room, Slip }
 import ./ranking { Ranking }
 import ./ways { Arrival }
 
@@ -46,7 +48,9 @@ pub fn Hotel.open(
 
 pub fn Hotel.apply(edit self, operation: Operation) -> Outcome {
   var outcome = match operation {
+    :check_in(guest) => @check_in(guest)
     :walk_in(guest, kind, nights) => @walk_in(guest, kind, nights)
+    :close => @close()
     else => @carry_out(operation)
   }
 
@@ -61,8 +65,13 @@ pub fn Hotel.apply(edit self, operation: Operation) -> Outcome {
   outcome
 }
 
-// A walk-in's check-in is given `unbooked`, which is the rack before their booking.
-fn Hotel.carry_out(edit self, operation: Operation, unbooked: Rack? = none) -> Outcome {
+// The rack with every night that has been worked.
+pub fn Hotel.history(self) -> Rack {
+  Rack.of(@rack.rooms, @desk.view(true).slips, @rack.ranking) else fail Fault.clash
+}
+
+// Gives the desk one operation, and assigns a room if it asks for one.
+fn Hotel.carry_out(edit self, operation: Operation) -> Outcome {
   var plan = copy @rack, was_asked = false
   reply = @desk.apply(operation, request => {
     was_asked = true
@@ -70,71 +79,36 @@ fn Hotel.carry_out(edit self, operation: Operation, unbooked: Rack? = none) -> O
     (verdict, plan.slips.map(slip => slip.room))
   })
 
-  moves = if was_asked {
-    @follow(plan)
-  } else {
-    @read_back()
-    []
-  }
-
-  if reply is :closed(_) and @assigner == :reshuffling {
-    return Outcome { reply, moves: @tidy_rack() }
-  }
-
-  // The desk looks at the room last, so it has no other reason to refuse this guest.
-  is_unready = reply is :refused(:room_occupied | :room_dirty)
-  if operation is :check_in(guest) and is_unready and @assigner == :reshuffling {
-    return @check_in_elsewhere(guest, unbooked) else Outcome { reply, moves }
-  }
-
-  Outcome { reply, moves }
-}
-
-// Books from today, and checks in. The booking may move other guests, so if the check-in is
-// refused, cancelling isn't enough: they have to be put back.
-fn Hotel.walk_in(edit self, guest: Str, kind: Str, nights: NightCount) -> Outcome {
-  // A walk-in ends either checked in, or with no booking made and nobody moved.
-  claim if succeeds {
-    if result.reply is :in_room(_) {
-      @rack.slips.any(slip => slip.guest == guest and slip.status == :in_house)
-    } else {
-      @rack.slips == (old @rack).slips
-    }
-  }
-
-  before = copy @rack
-  var reply = @carry_out(:book(guest, kind, time.Date.from_day_number(@today), nights)).reply
-  if reply is :in_room(_) {
-    reply = @carry_out(:check_in(guest), before).reply
-    if reply is :in_room(_) {
-      is_in = @rack.slips.any(slip => slip.guest == guest and slip.status == :in_house)
-      if not is_in { fail Fault.ignored_plan }
-      return Outcome { reply, moves: moves_between(before, @rack) }
-    }
-
-    _ = @carry_out(:cancel(guest))
-  }
-
-  _ = @hand_over(before)
+  if was_asked { return Outcome { reply, moves: @follow(plan) } }
+  @read_back()
   Outcome { reply, moves: [] }
 }
 
-// The rack with every night that has been worked.
-pub fn Hotel.history(self) -> Rack {
-  Rack.of(@rack.rooms, @desk.view(true).slips, @rack.ranking) else fail Fault.clash
-}
+fn Hotel.close(edit self) -> Outcome {
+  outcome = @carry_out(:close)
+  if outcome.reply is not :closed(_) or @assigner == :legacy { return outcome }
 
-// It's all one plan, so a guest who drops and then closes a gap has moved once.
-fn Hotel.tidy_rack(edit self) -> List<Move> {
+  // It's all one plan, so a guest who drops and then closes a gap has moved once.
   var plan = copy @rack
   downgrade.drop_guests(edit plan)
   gaps.close(edit plan, @today)
-  @hand_over(plan)
+  Outcome { reply: outcome.reply, moves: @hand_over(plan) }
 }
 
-// Gives a ready room to a guest whose own isn't, and asks the desk again. Returns none if there's
-// no way, so that the desk's refusal stands.
-fn Hotel.check_in_elsewhere(edit self, guest: Str, unbooked: Rack?) -> Outcome? {
+fn Hotel.check_in(edit self, guest: Str) -> Outcome {
+  first_try = @carry_out(:check_in(guest))
+  if not @would_try_elsewhere(first_try.reply) { return first_try }
+  @check_in_elsewhere(guest) else first_try
+}
+
+// The desk looks at the room last, so after these replies it has no other reason to refuse a guest.
+fn Hotel.would_try_elsewhere(self, reply: Reply) -> Bool {
+  @assigner == :reshuffling and reply is :refused(:room_occupied | :room_dirty)
+}
+
+// Gives a ready room to a guest whose own isn't. Returns none if there's no way, so that the desk's
+// refusal stands.
+fn Hotel.check_in_elsewhere(edit self, guest: Str) -> Outcome? {
   // A check-in that's refused leaves all assignments exactly as they were, here and in Python.
   claim if succeeds and result?.reply is not some(:in_room(_)) {
     @rack == old @rack and Desks.reassign never called and Desks.apply never called
@@ -143,22 +117,22 @@ fn Hotel.check_in_elsewhere(edit self, guest: Str, unbooked: Rack?) -> Outcome? 
   // The room is only blamed if there's no way, and not if the search gave up.
   claim if succeeds and result is none { assign.place returned :no_room }
 
+  var plan = copy @rack
+  match assign.place(edit plan, :ready_room(@arrival_of(guest))) {
+    :no_room => none
+    :gave_up => Outcome { reply: :refused(:gave_up), moves: [] }
+    :placed => @check_in_as_planned(guest, plan)
+  }
+}
+
+fn Hotel.arrival_of(self, guest: Str) -> Arrival {
   slip = @rack.slips.find_where(slip => slip.guest == guest and slip.status == :expected)
     else panic("the desk found that guest's booking")
-  ready = @rack.ready_rooms(@dirty)
-  var plan = copy @rack
-  match assign.place(edit plan, :ready_room(Arrival { slip, ready })) {
-    :no_room => return none
-    :gave_up => return Outcome { reply: :refused(:gave_up), moves: [] }
-    :placed => {}
-  }
+  Arrival { slip, ready: @rack.ready_rooms(@dirty) }
+}
 
-  // A walk-in whose booking got a ready room doesn't come here, and needn't, as no way beats that.
-  if unbooked is some(before) {
-    plan = assign.best_for_walk_in(before, plan, ready)
-      else return Outcome { reply: :refused(:gave_up), moves: [] }
-  }
-
+// The plan gives the guest a ready room, so the desk has to take them this time.
+fn Hotel.check_in_as_planned(edit self, guest: Str, plan: Rack) -> Outcome {
   moves = @hand_over(plan)
   reply = @desk.apply(:check_in(guest), _ => panic("the desk asks for no room at a check-in"))
   @read_back()

@@ -1,9 +1,7 @@
 // These tests call the real Python module. Day 0 is 1970-01-01.
 import random
-import ./assign { Request }
 import ./desk { Desks, View }
 import ./model
-import ./rack { Slip }
 import ./sketch { drawn, rack_of, three_kinds }
 
 fn day(number: Night) -> time.Date { time.Date.from_day_number(number) }
