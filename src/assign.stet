@@ -55,7 +55,7 @@ pub fn place(edit rack: Rack, request: Request) -> Verdict {
   // If a ready room is free for their whole stay, and isn't a step up, the guest at the desk
   // disturbs nobody else.
   claim every room in 0..rack.rooms.size {
-    if request is :ready_room(guest) and can_walk_in(old rack, guest, room) {
+    if request is :ready_room(guest) and is_free_and_ready(old rack, guest, room) {
       result == :placed
         and every at, was in (old rack).slips { at == guest.slip or rack.slips[at] == was }
     }
@@ -98,7 +98,7 @@ pub fn place(edit rack: Rack, request: Request) -> Verdict {
   }
 
   prove every room in 0..rack.rooms.size {
-    not (request is :ready_room(guest) and can_walk_in(rack, guest, room))
+    not (request is :ready_room(guest) and is_free_and_ready(rack, guest, room))
   }
 
   arrival = arrival_for(request, asker)
@@ -146,7 +146,8 @@ pub spec fn is_way(rack: Rack, request: Request, other: Rack) -> Bool {
     }
 }
 
-spec fn can_walk_in(rack: Rack, guest: Arrival, room: Size) -> Bool {
+// A guest who's checking in could have this room with nobody else moved, and with no step up.
+spec fn is_free_and_ready(rack: Rack, guest: Arrival, room: Size) -> Bool {
   rack.slips.get(guest.slip) is some(stay)
     and stay.status == :expected
     and guest.ready.has(room)
@@ -222,7 +223,7 @@ fn pencil_in(rack: Rack, request: Request) -> (List<Slip>, Size)? {
   }
 
   claim every room in 0..rack.rooms.size {
-    if request is :ready_room(guest) and can_walk_in(rack, guest, room) {
+    if request is :ready_room(guest) and is_free_and_ready(rack, guest, room) {
       result is some((wanted, _)) and is_sound(rack.rooms, wanted, rack.ranking)
     }
   }
@@ -240,16 +241,13 @@ fn pencil_in(rack: Rack, request: Request) -> (List<Slip>, Size)? {
 
   var slips = copy rack.slips
   match request {
-    :book(guest, kind, start, end) => {
-      room = try least_booked(rack, rack.rooms_allowed(kind), kind, start, end)
-      slips.push(Slip { guest, kind, room, start, end, status: :expected })
-      (slips, rack.slips.size)
-    }
-    :walk_in(guest, kind, start, end, ready) => {
-      rooms = rack.rooms_allowed(kind).filter(room => ready.has(room))
+    :book(guest, kind, start, end) | :walk_in(guest, kind, start, end, _) => {
+      asker = rack.slips.size
+      arrival = arrival_for(request, asker)
+      rooms = rack.rooms_allowed(kind).filter(room => ways.may_take(arrival, asker, room))
       room = try least_booked(rack, rooms, kind, start, end)
       slips.push(Slip { guest, kind, room, start, end, status: :expected })
-      (slips, rack.slips.size)
+      (slips, asker)
     }
     :extend(slip, end) => {
       slips[slip].end = end
