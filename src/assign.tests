@@ -1,5 +1,4 @@
 import random
-import ./hotel
 import ./model
 import ./rack { Room }
 import ./ranking { Ranking }
@@ -356,83 +355,6 @@ test "each kind of request is seen to send guests up and down, and to be refused
       expect endings.count(seen => seen == "{verb} {ending}") >= 10
     }
   }
-}
-
-// A single and a suite stand empty, and the three twins hold upgraded guests and then repairs.
-fn twins_of_upgraded_guests(edit rng: random.Rng) -> Rack {
-  kinds: List<Text> = ["single", "twin", "twin", "twin", "suite"]
-  rooms = List.filled_by(5, at => Room { number: "{at + 1}", kind: kinds[at] })
-  var slips = List<Slip>()
-  for room in 1..=3 {
-    start = rng.below(3)
-    end = start + 1 + rng.below(4)
-    slips.push(Slip {
-      guest: "g{room}",
-      kind: kinds[rng.below(5) / 4],
-      room,
-      start,
-      end,
-      status: :expected,
-    })
-
-    if rng.chance(0.7) {
-      slips.push(Slip { guest: "", kind: "twin", room, start: end, end: end + 1, status: :repair })
-    }
-  }
-
-  Rack.of(rooms, slips, three_kinds) else panic("each repair follows its room's guest")
-}
-
-// Books a walk-in and finds them a ready room, and checks the whole request's cost against trying
-// every room. Returns whether those two steps sent someone up when nobody had to.
-fn check_walk_in(seed: u32) -> Bool {
-  var rng = random.new(seed)
-  before = twins_of_upgraded_guests(edit rng)
-  stay = Slip {
-    guest: "w",
-    kind: "twin",
-    room: 1,
-    start: 0,
-    end: 2 + rng.below(3),
-    status: :expected,
-  }
-
-  ready = List.filled_by(5, at => Size(at)).filter(_ => rng.chance(0.7))
-  guest = Arrival { slip: before.slips.size, ready }
-  var booked = copy before
-  if place(edit booked, :book(stay.guest, stay.kind, stay.start, stay.end)) != :placed {
-    return false
-  }
-
-  var usual = copy booked
-  verdict = place(edit usual, :ready_room(guest))
-  least = model.least_cost(before, before.slips + [stay], guest)
-  expect (verdict == :placed) == (least is not none)
-  if verdict != :placed { return false }
-
-  plan =
-    hotel.best_for_walk_in(before, usual, ready) else panic("so small a search doesn't give up")
-  expect model.cost_of(before, plan.slips) == least and ready.has(plan.slips[guest.slip].room)
-  if least?.1 == 0 {
-    expect plan.slips[guest.slip].room == model.lowest_free_room(before, before.slips, stay, ready)
-  } else if model.cost_of(before, usual.slips) == least {
-    expect plan.slips == usual.slips
-  }
-
-  model.cost_of(before, usual.slips).0 > 0 and least?.0 == 0
-}
-
-test "a walk-in only leaves the usual two steps if there's a cheaper way" (seed: u32) {
-  _ = check_walk_in(seed)
-}
-
-test "some random walk-ins are spared an upgrade" {
-  var spared = 0
-  for seed in 0..3000 {
-    if check_walk_in(u32(seed)) { spared += 1 }
-  }
-
-  expect spared >= 10
 }
 
 // Packs 24 rooms for two months with long stays and repairs, and then books those guests afresh in

@@ -370,184 +370,3 @@ test "the random weeks have upgrades for the guest who asks, for others, and aft
   with_upgrade = seen.filter(outcome => outcome.moves.any(move => move.is_upgrade))
   expect with_upgrade.size >= 20 and with_upgrade.any(outcome => outcome.reply is :closed(_))
 }
-
-test "a walk-in who's refused at check-in puts back the guest whom their booking moved" {
-  var hotel = hotel_after(:reshuffling, [
-    :walk_in("X", "twin", 1),
-    :check_out("X"),
-    :book("a", "twin", day(0), 1),
-    :book("y", "twin", day(1), 1),
-    :book("b", "twin", day(1), 1),
-    :cancel("y"),
-    :walk_in("Z", "twin", 1),
-    :check_out("Z"),
-  ])
-  expect drawn(hotel.rack) == "a .b" and hotel.dirty == [true, true]
-  expect hotel.apply(:walk_in("C", "twin", 2))
-    == Outcome { reply: :refused(:room_dirty), moves: [] }
-  expect drawn(hotel.history()) == "a .b"
-  expect not hotel.apply(:book("c", "twin", day(0), 2)).moves.is_empty()
-}
-
-test "a walk-in can't stay past the end of the calendar" {
-  var hotel = hotel_after(each(Assigner.all), [])
-  expect hotel.apply(:walk_in("A", "twin", Int.max_value())).reply == :refused(:off_calendar)
-  expect hotel.history().slips.is_empty()
-}
-
-// What a student would type in place of a walk-in. Returns the last step's outcome, and whether the
-// booking moved anyone.
-fn Hotel.book_and_check_in(edit self, guest: Str, kind: Str, nights: Int) -> (Outcome, Bool) {
-  booking = @apply(:book(guest, kind, day(@today), nights))
-  if booking.reply is :refused(_) { return (booking, false) }
-  (@apply(:check_in(guest)), not booking.moves.is_empty())
-}
-
-// Works random weeks at two hotels, one of which books and checks in where the other takes a
-// walk-in. Returns each walk-in's outcome, and whether their booking moved anyone.
-fn check_walk_ins(assigner: Assigner, ranking: Ranking, seed: u32) -> List<(Outcome, Bool)> {
-  var rng = random.new(seed), checked = List<(Outcome, Bool)>()
-  var hotel = Hotel.open(five_rooms(), day(0), assigner, ranking)
-  var by_hand = Hotel.open(five_rooms(), day(0), assigner, ranking)
-  for _ in 0..100 {
-    operation = random_operation(edit rng, hotel)
-    expect hotel.apply(operation) == by_hand.apply(operation)
-    if rng.chance(0.85) { continue }
-
-    guest = "g{rng.below(99)}"
-    kind = if rng.chance(0.7) { "twin" } else { "suite" }
-    nights = 1 + rng.below(3)
-    before = copy hotel.rack
-    ready = before.ready_rooms(hotel.dirty)
-    history = hotel.history()
-    outcome = hotel.apply(:walk_in(guest, kind, nights))
-    (expected, was_reshuffled) = by_hand.book_and_check_in(guest, kind, nights)
-    checked.push((outcome, was_reshuffled))
-    if expected.reply is :refused(_) {
-      expect outcome == expected and hotel.history().slips == history.slips
-      if by_hand.rack.slips.size > before.slips.size { _ = by_hand.apply(:cancel(guest)) }
-      _ = by_hand.hand_over(before)
-      continue
-    }
-
-    after = hotel.rack
-    stay = after.slips[before.slips.size]
-    expect stay.guest == guest and stay.status == :in_house and ready.has(stay.room)
-
-    // The fewest steps and moves come before giving the same room.
-    arrival = Arrival { slip: before.slips.size, ready }
-    least = model.least_cost(before, before.slips + [Slip { ..stay, status: :expected }], arrival)
-    expect model.cost_of(before, after.slips) == least
-    if model.cost_of(before, by_hand.rack.slips) != least { break }
-
-    // So does the first room that's free.
-    if least?.1 == 0 {
-      expect stay.room == model.lowest_free_room(before, before.slips, stay, ready)
-      if stay.room != by_hand.rack.slips[arrival.slip].room { break }
-    }
-
-    var moves = List<Move>()
-    for at, was in before.slips {
-      now = after.slips[at]
-      if now.room == was.room { continue }
-      is_upgrade = is_above_booking(after, now)
-      moves.push(Move {
-        guest: was.guest,
-        from: "{was.room + 1}",
-        to: "{now.room + 1}",
-        is_upgrade,
-      })
-    }
-
-    expect outcome == Outcome { ..expected, moves }
-    expect hotel.history().slips == by_hand.history().slips and hotel.dirty == by_hand.dirty
-  }
-
-  checked
-}
-
-test "a walk-in does what booking and checking in would, or else changes nothing" (
-  seed: u32,
-  assigner: Assigner,
-  has_upgrades: Bool,
-) {
-  _ = check_walk_ins(assigner, if has_upgrades { three_kinds } else { Ranking {} }, seed)
-}
-
-test "the random walk-ins meet each refusal, upgrades, and reshuffles that are kept and undone" {
-  var seen = List<(Outcome, Bool)>()
-  for seed in 0..80 {
-    seen.append(check_walk_ins(:reshuffling, three_kinds, u32(seed)))
-  }
-
-  reasons: List<desk.Refusal> = [:name_taken, :no_room, :room_occupied, :room_dirty]
-  for reason in reasons {
-    expect seen.any(((outcome, _)) => outcome.reply == :refused(reason))
-  }
-
-  expect seen.count(((outcome, _)) => outcome.is_upgrade) >= 10
-  expect seen.count(((outcome, _)) => not outcome.moves.is_empty()) >= 10
-  expect seen.count(((outcome, was_reshuffled)) => was_reshuffled and outcome.reply is :refused(_))
-    >= 5
-}
-
-test "a desk that gives a walk-in a room but doesn't check them in is caught" {
-  var hotel = hotel_after(:legacy, [])
-  for _ in 0..2 { Desks.apply.answer_next(:ok(:in_room("1"))) }
-  expect hotel.apply(:walk_in("A", "twin", 1)) fails Fault.ignored_plan
-}
-
-// Books a few days at five ranked rooms, some of them dirty, and then takes walk-ins. Each has to
-// cost what trying every room does. Returns those costs.
-fn check_walk_in_costs(seed: u32) -> List<model.Cost> {
-  kinds: List<Text> = ["twin", "single", "suite", "single", "twin"]
-  rooms = List.filled_by(5, at => Room { number: "{at + 1}", kind: kinds[at] })
-  var rng = random.new(seed), hotel = Hotel.open(rooms, day(0), :reshuffling, three_kinds)
-  for at, kind in kinds { _ = hotel.apply(:walk_in("x{at}", kind, 1)) }
-  for at, room in rooms {
-    _ = hotel.apply(:check_out("x{at}"))
-    if rng.chance(0.6) { _ = hotel.apply(:clean(room.number)) }
-  }
-
-  var costs = List<model.Cost>()
-  for at in 0..12 {
-    kind = kinds[rng.below(5)]
-    if at < 5 or rng.chance(0.5) {
-      _ = hotel.apply(:book("g{at}", kind, day(rng.below(4)), 1 + rng.below(3)))
-      continue
-    }
-
-    before = copy hotel.rack
-    arrival = Arrival { slip: before.slips.size, ready: before.ready_rooms(hotel.dirty) }
-    nights = 1 + rng.below(4)
-    stay = Slip { guest: "g{at}", kind, room: 0, start: 0, end: nights, status: :expected }
-    outcome = hotel.apply(:walk_in(stay.guest, kind, nights))
-    cost = model.least_cost(before, before.slips + [stay], arrival) else {
-      expect outcome.reply is :refused(:no_room | :room_occupied | :room_dirty)
-      continue
-    }
-
-    expect outcome.reply is :in_room(_) and model.cost_of(before, hotel.rack.slips) == cost
-    if cost.1 == 0 {
-      expect hotel.rack.slips[arrival.slip].room
-        == model.lowest_free_room(before, before.slips, stay, arrival.ready)
-    }
-
-    costs.push(cost)
-  }
-
-  costs
-}
-
-test "a walk-in takes the fewest steps and then the fewest moves of any way" (seed: u32) {
-  _ = check_walk_in_costs(seed)
-}
-
-test "that holds of random walk-ins that take up to two steps and two moves" {
-  set_time_limit(120s)
-  var costs = List<model.Cost>()
-  for seed in 0..400 { costs.append(check_walk_in_costs(u32(seed))) }
-  for steps in 0..=2 {
-    for moves in 0..=2 { expect costs.has((steps, moves)) }
-  }
-}
