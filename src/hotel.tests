@@ -90,6 +90,28 @@ fn five_rooms() -> List<Room> {
   })
 }
 
+const ranked_kinds: List<Text> = ["twin", "single", "suite", "single", "twin"]
+
+fn ranked_hotel() -> Hotel {
+  rooms = List.filled_by(5, at => Room { number: "{at + 1}", kind: ranked_kinds[at] })
+  Hotel.open(rooms, day(0), :reshuffling, three_kinds)
+}
+
+fn is_above_booking(rack: Rack, slip: Slip) -> Bool { rack.rooms[slip.room].kind != slip.kind }
+
+// The moves that an answer should list, where `before` has the slips of `after` in their old rooms.
+fn expected_moves(before: [Slip], after: Rack) -> List<Move> {
+  var moves = List<Move>()
+  for at, was in before {
+    now = after.slips[at]
+    if now.room == was.room { continue }
+    is_upgrade = is_above_booking(after, now)
+    moves.push(Move { guest: was.guest, from: "{was.room + 1}", to: "{now.room + 1}", is_upgrade })
+  }
+
+  moves
+}
+
 test "the rules hold in what Python keeps, through random weeks" (seed: u32) {
   var rng = random.new(seed), hotel = Hotel.open(five_rooms(), day(0), :reshuffling)
   for _ in 0..80 {
@@ -229,15 +251,10 @@ fn check_arrival(edit hotel: Hotel, guest: Str) -> Outcome {
   expect stay.status == :in_house and ready.has(stay.room)
   if model.granted_without_moves(before, request) is some(slips) { expect after.slips == slips }
 
-  var moves = List<Move>()
-  for at, was in before.slips {
-    room = after.slips[at].room
-    if room == was.room { continue }
-    moves.push(Move { guest: was.guest, from: "{was.room + 1}", to: "{room + 1}" })
-  }
+  moves = expected_moves(before.slips, after)
+  expect outcome.moves == moves
 
   // The model doesn't count the guest's own move.
-  expect outcome.moves == moves
   if moves.size > 1 {
     expect not model.can_grant_within(before, request, moves.size - 2)
   }
@@ -287,18 +304,14 @@ test "the early arrivals meet both refusals, and reshuffles of each size" {
   }
 }
 
-fn is_above_booking(rack: Rack, slip: Slip) -> Bool { rack.rooms[slip.room].kind != slip.kind }
-
 // Works random weeks with upgrades. It checks each request's cost and each close's drops against
 // the model, and the answers against what Python keeps. Returns the outcomes.
 fn check_upgrades(seed: u32) -> List<Outcome> {
-  kinds: List<Text> = ["twin", "single", "suite", "single", "twin"]
-  rooms = List.filled_by(5, at => Room { number: "{at + 1}", kind: kinds[at] })
-  var rng = random.new(seed), hotel = Hotel.open(rooms, day(0), :reshuffling, three_kinds)
+  var rng = random.new(seed), hotel = ranked_hotel()
   var booked = Map<Text, Text>(), outcomes = List<Outcome>()
   for _ in 0..120 {
     var operation = random_operation(edit rng, hotel)
-    if edit operation is :book(_, kind, _, _) { kind = kinds[rng.below(5)] }
+    if edit operation is :book(_, kind, _, _) { kind = ranked_kinds[rng.below(5)] }
     before = copy hotel.rack
     var request = request_of(operation, before)
     if operation is :check_in(guest)
@@ -333,24 +346,17 @@ fn check_upgrades(seed: u32) -> List<Outcome> {
       expect not outcome.is_upgrade
     }
 
-    var unmoved = copy after.slips, moves = List<Move>()
-    for at, now in after.slips {
-      was = before.slips[open_booking(before, now.guest) else continue]
-      if was.room == now.room { continue }
-      unmoved[at].room = was.room
-      moves.push(Move {
-        guest: now.guest,
-        from: "{was.room + 1}",
-        to: "{now.room + 1}",
-        is_upgrade: is_above_booking(after, now),
-      })
+    var unmoved = copy after.slips
+    for edit slip in unmoved {
+      if open_booking(before, slip.guest) is some(at) { slip.room = before.slips[at].room }
     }
 
-    expect outcome.moves == moves
+    expect outcome.moves == expected_moves(unmoved, after)
     if operation == :close {
-      closed = Rack.of(rooms, unmoved, three_kinds) else panic("everyone is back where they were")
-      expect after.slips.map(slip => kinds[slip.room])
-        == model.after_drops(closed).0.map(slip => kinds[slip.room])
+      closed =
+        Rack.of(after.rooms, unmoved, three_kinds) else panic("everyone is back where they were")
+      expect after.slips.map(slip => ranked_kinds[slip.room])
+        == model.after_drops(closed).0.map(slip => ranked_kinds[slip.room])
     }
 
     outcomes.push(outcome)

@@ -34,6 +34,25 @@ test "a desk that gives a walk-in a room but doesn't check them in is caught" {
   expect hotel.apply(:walk_in("A", "twin", 1)) fails Fault.ignored_plan
 }
 
+// What trying every room says of a walk-in, or none if there's no way.
+fn least_walk_in_cost(before: Rack, stay: Slip, ready: [Size]) -> model.Cost? {
+  arrival = Arrival { slip: before.slips.size, ready: copy ready }
+  model.least_cost(before, before.slips + [Slip { ..stay, status: :expected }], arrival)
+}
+
+// Checks that `after` gives a walk-in a ready room at the least cost and, if nobody moves, the
+// first that's free. Returns that cost.
+fn check_cost_and_room(before: Rack, after: Rack, stay: Slip, ready: [Size]) -> model.Cost {
+  cost = model.cost_of(before, after.slips)
+  room = after.slips[before.slips.size].room
+  expect cost == least_walk_in_cost(before, stay, ready) and ready.has(room)
+  if cost.1 == 0 {
+    expect room == model.lowest_free_room(before, before.slips, stay, ready)
+  }
+
+  cost
+}
+
 // What a student would type in place of a walk-in. Returns the last step's outcome, and whether the
 // booking moved anyone.
 fn Hotel.book_and_check_in(edit self, guest: Str, kind: Str, nights: Int) -> (Outcome, Bool) {
@@ -71,34 +90,14 @@ fn check_walk_ins(assigner: Assigner, ranking: Ranking, seed: u32) -> List<(Outc
 
     after = hotel.rack
     stay = after.slips[before.slips.size]
-    expect stay.guest == guest and stay.status == :in_house and ready.has(stay.room)
+    expect stay.guest == guest and stay.status == :in_house
 
-    // The fewest steps and moves come before giving the same room.
-    arrival = Arrival { slip: before.slips.size, ready }
-    least = model.least_cost(before, before.slips + [Slip { ..stay, status: :expected }], arrival)
-    expect model.cost_of(before, after.slips) == least
+    // The fewest steps and moves come before giving the same room. So does the first free room.
+    least = check_cost_and_room(before, after, stay, ready)
     if model.cost_of(before, by_hand.rack.slips) != least { break }
+    if least.1 == 0 and stay.room != by_hand.rack.slips[before.slips.size].room { break }
 
-    // So does the first room that's free.
-    if least?.1 == 0 {
-      expect stay.room == model.lowest_free_room(before, before.slips, stay, ready)
-      if stay.room != by_hand.rack.slips[arrival.slip].room { break }
-    }
-
-    var moves = List<Move>()
-    for at, was in before.slips {
-      now = after.slips[at]
-      if now.room == was.room { continue }
-      is_upgrade = is_above_booking(after, now)
-      moves.push(Move {
-        guest: was.guest,
-        from: "{was.room + 1}",
-        to: "{now.room + 1}",
-        is_upgrade,
-      })
-    }
-
-    expect outcome == Outcome { ..expected, moves }
+    expect outcome == Outcome { ..expected, moves: expected_moves(before.slips, after) }
     expect hotel.history().slips == by_hand.history().slips and hotel.dirty == by_hand.dirty
   }
 
@@ -133,40 +132,32 @@ test "the random walk-ins meet each refusal, upgrades, and reshuffles that are k
 // Books a few days at five ranked rooms, some of them dirty, and then takes walk-ins. Each has to
 // cost what trying every room does. Returns those costs.
 fn check_walk_in_costs(seed: u32) -> List<model.Cost> {
-  kinds: List<Text> = ["twin", "single", "suite", "single", "twin"]
-  rooms = List.filled_by(5, at => Room { number: "{at + 1}", kind: kinds[at] })
-  var rng = random.new(seed), hotel = Hotel.open(rooms, day(0), :reshuffling, three_kinds)
-  for at, kind in kinds { _ = hotel.apply(:walk_in("x{at}", kind, 1)) }
-  for at, room in rooms {
+  var rng = random.new(seed), hotel = ranked_hotel()
+  for at, kind in ranked_kinds { _ = hotel.apply(:walk_in("x{at}", kind, 1)) }
+  for at in 0..5 {
     _ = hotel.apply(:check_out("x{at}"))
-    if rng.chance(0.6) { _ = hotel.apply(:clean(room.number)) }
+    if rng.chance(0.6) { _ = hotel.apply(:clean("{at + 1}")) }
   }
 
   var costs = List<model.Cost>()
   for at in 0..12 {
-    kind = kinds[rng.below(5)]
+    kind = ranked_kinds[rng.below(5)]
     if at < 5 or rng.chance(0.5) {
       _ = hotel.apply(:book("g{at}", kind, day(rng.below(4)), 1 + rng.below(3)))
       continue
     }
 
     before = copy hotel.rack
-    arrival = Arrival { slip: before.slips.size, ready: before.ready_rooms(hotel.dirty) }
+    ready = before.ready_rooms(hotel.dirty)
     nights = 1 + rng.below(4)
     stay = Slip { guest: "g{at}", kind, room: 0, start: 0, end: nights, status: :expected }
     outcome = hotel.apply(:walk_in(stay.guest, kind, nights))
-    cost = model.least_cost(before, before.slips + [stay], arrival) else {
+    if outcome.reply is :in_room(_) {
+      costs.push(check_cost_and_room(before, hotel.rack, stay, ready))
+    } else {
       expect outcome.reply is :refused(:no_room | :room_occupied | :room_dirty)
-      continue
+      expect least_walk_in_cost(before, stay, ready) is none
     }
-
-    expect outcome.reply is :in_room(_) and model.cost_of(before, hotel.rack.slips) == cost
-    if cost.1 == 0 {
-      expect hotel.rack.slips[arrival.slip].room
-        == model.lowest_free_room(before, before.slips, stay, arrival.ready)
-    }
-
-    costs.push(cost)
   }
 
   costs
@@ -212,7 +203,7 @@ fn twins_of_upgraded_guests(edit rng: random.Rng) -> Rack {
 
 // Books a walk-in and finds them a ready room, and checks the whole request's cost against trying
 // every room. Returns whether those two steps sent someone up when nobody had to.
-fn check_walk_in(seed: u32) -> Bool {
+fn check_against_two_steps(seed: u32) -> Bool {
   var rng = random.new(seed)
   before = twins_of_upgraded_guests(edit rng)
   stay = Slip {
@@ -233,29 +224,24 @@ fn check_walk_in(seed: u32) -> Bool {
 
   var usual = copy booked
   verdict = assign.place(edit usual, :ready_room(guest))
-  least = model.least_cost(before, before.slips + [stay], guest)
-  expect (verdict == :placed) == (least is not none)
+  expect (verdict == :placed) == (least_walk_in_cost(before, stay, ready) is not none)
   if verdict != :placed { return false }
 
   plan = best_for_walk_in(before, usual, ready) else panic("so small a search doesn't give up")
-  expect model.cost_of(before, plan.slips) == least and ready.has(plan.slips[guest.slip].room)
-  if least?.1 == 0 {
-    expect plan.slips[guest.slip].room == model.lowest_free_room(before, before.slips, stay, ready)
-  } else if model.cost_of(before, usual.slips) == least {
-    expect plan.slips == usual.slips
-  }
-
-  model.cost_of(before, usual.slips).0 > 0 and least?.0 == 0
+  least = check_cost_and_room(before, plan, stay, ready)
+  usual_cost = model.cost_of(before, usual.slips)
+  if least.1 > 0 and usual_cost == least { expect plan.slips == usual.slips }
+  usual_cost.0 > 0 and least.0 == 0
 }
 
 test "a walk-in only leaves the usual two steps if there's a cheaper way" (seed: u32) {
-  _ = check_walk_in(seed)
+  _ = check_against_two_steps(seed)
 }
 
 test "some random walk-ins are spared an upgrade" {
   var spared = 0
   for seed in 0..3000 {
-    if check_walk_in(u32(seed)) { spared += 1 }
+    if check_against_two_steps(u32(seed)) { spared += 1 }
   }
 
   expect spared >= 10
