@@ -1,8 +1,9 @@
 import random
+import ./clashes { three_kinds }
 import ./model
 import ./rack { Room }
 import ./ranking { Ranking }
-import ./sketch { drawn, rack_of, three_kinds }
+import ./sketch { drawn, rack_of }
 
 fn after(rows: [Str], request: Request) -> Text {
   var rack = rack_of(rows)

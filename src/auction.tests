@@ -1,7 +1,8 @@
 import random
+import ./clashes { rack_after, ranked_arrival, ranked_clash }
 import ./model
+import ./pricing { for_sale }
 import ./rack { Rack, Room }
-import ./sketch { for_sale, rack_after, ranked_clash }
 
 // Returns the steps in the way that the auction finds.
 fn steps_found(rack: Rack, wanted: [Slip], arrival: Arrival?, max_steps: Int?) -> Int? {
@@ -37,13 +38,7 @@ test "finds a ready room for a guest at the desk just when trying every room doe
   set_time_limit(120s)
   var rng = random.new(1), endings = List<Bool>()
   for _ in 0..3000 {
-    (rack, _) = ranked_clash(edit rng, 5, 7)
-    slip = rack.slips.find_where(stay => stay.status == :expected and stay.start == 0) else continue
-    arrival = Arrival { slip, ready: [rng.below(5), rng.below(5)] }
-    var wanted = copy rack.slips
-    wanted[slip].room = rack.rooms_allowed(wanted[slip].kind)
-        .first_where(room => arrival.ready.has(room))
-      else continue
+    (rack, wanted, arrival) = ranked_arrival(edit rng) else continue
     endings.push(check_against_model(rack, wanted, arrival))
   }
 

@@ -1,5 +1,6 @@
+import ./clashes { three_kinds }
 import ./rack { Room }
-import ./sketch { rack_of, three_kinds }
+import ./sketch { rack_of }
 
 test "a week has a bar for each stay, and marks where it's told to" {
   expect draw(rack_of(["AAAb.#", "", "......ccc"]), 1, [(0, 3), (0, 4)]) == """

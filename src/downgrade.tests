@@ -1,6 +1,6 @@
 import random
+import ./clashes { ranked_clash }
 import ./model
-import ./sketch { ranked_clash }
 
 test "guests drop just as the rule says, which sometimes takes a second pass" {
   var rng = random.new(1), passes_seen = List<Int>()

@@ -1,8 +1,9 @@
 // These tests call the real Python module. Day 0 is 1970-01-01.
 import random
+import ./clashes { three_kinds }
 import ./desk { Desks, View }
 import ./model
-import ./sketch { drawn, rack_of, three_kinds }
+import ./sketch { drawn, rack_of }
 
 fn day(number: Night) -> time.Date { time.Date.from_day_number(number) }
 

@@ -1,7 +1,19 @@
 import random
+import ./clashes { ranked_clash }
 import ./model
 import ./rack { Rack }
-import ./sketch { for_sale, ranked_clash }
+
+// The rooms of each rank, and the guests who may move, as the market takes them.
+pub fn for_sale(rack: Rack, wanted: [Slip]) -> (List<List<Size>>, List<Guest>) {
+  var guests = List<Guest>()
+  for slip, stay in wanted {
+    if stay.status != :expected { continue }
+    held = rack.ranking.rank(rack.kind_held(slip, stay.kind))
+    guests.push(Guest { slip, booked: rack.ranking.rank(stay.kind), held })
+  }
+
+  (rack.ranking.kinds.map(kind => rack.rooms_of_kind(kind)), guests)
+}
 
 fn is_ruled_out(rack: Rack, wanted: [Slip], max_steps: Int?) -> Bool {
   (kinds, guests) = for_sale(rack, wanted)

@@ -1,8 +1,8 @@
 import random
+import ./clashes { rack_after, ranked_arrival, ranked_clash }
 import ./model
 import ./rack { Room }
 import ./ranking { Ranking }
-import ./sketch { rack_after, ranked_clash }
 
 fn steps_taken(rack: Rack, wanted: [Slip], way: [Size]) -> Int {
   model.cost_of(rack, rack_after(rack, wanted, way).slips).0
@@ -44,17 +44,11 @@ test "the random clashes are seen to take up to three steps, and to have no way"
 test "finds a ready room for a guest at the desk just when trying every room does" {
   var rng = random.new(1), solved = 0, unsolved = 0
   for _ in 0..3000 {
-    (rack, _) = ranked_clash(edit rng, 5, 7)
-    slip = rack.slips.find_where(stay => stay.status == :expected and stay.start == 0) else continue
-    arrival = Arrival { slip, ready: [rng.below(5), rng.below(5)] }
-    var wanted = copy rack.slips
-    wanted[slip].room = rack.rooms_allowed(wanted[slip].kind)
-        .first_where(room => arrival.ready.has(room))
-      else continue
+    (rack, wanted, arrival) = ranked_arrival(edit rng) else continue
     fewest = model.least_cost(rack, wanted, arrival)?.0
     found = across_kinds(rack, wanted, arrival, fewest)
     expect found.map(way => steps_taken(rack, wanted, way)) == fewest
-    if found is some(way) { expect arrival.ready.has(way[slip]) }
+    if found is some(way) { expect arrival.ready.has(way[arrival.slip]) }
     if fewest is none { unsolved += 1 } else { solved += 1 }
   }
 

@@ -1,8 +1,9 @@
 // These tests use the helpers in hotel.tests.
 
 import random
+import ./clashes { three_kinds }
 import ./model
-import ./sketch { drawn, three_kinds }
+import ./sketch { drawn }
 
 test "a walk-in who's refused at check-in puts back the guest whom their booking moved" {
   var hotel = hotel_after(:reshuffling, [
