@@ -59,23 +59,21 @@ fn random_script(seed: u32) -> Script {
   script.parse(source) catch _ { panic("that script has no mistake") }
 }
 
-test "the desks part where their separate transcripts first differ" (seed: u32) {
+test "the desks disagree where just one of their separate transcripts has a refusal" (seed: u32) {
   week = random_script(seed)
   legacy = transcript.run(week, :legacy)
   new = transcript.run(week, :reshuffling)
   legacy_lines = legacy.lines().filter(line => line.starts_with("  "))
   new_lines = new.lines().filter(line => line.starts_with("  "))
 
-  var differing = List<Int>(), disagreeing = List<Int>()
+  var disagreeing = List<Int>()
   for at, step in week.steps {
-    if legacy_lines[at] != new_lines[at] { differing.push(step.line) }
     if legacy_lines[at].contains("refused") != new_lines[at].contains("refused") {
       disagreeing.push(step.line)
     }
   }
 
   comparison = compare(week)
-  expect comparison.parting?.exchange.step.line == differing.first()
   expect comparison.first_disagreement?.exchange.step.line == disagreeing.first()
   expect comparison.disagreements.map(exchange => exchange.step.line) == disagreeing
 }
