@@ -162,7 +162,7 @@ spec fn moves_nobody(before: Rack, after: Rack) -> Bool {
 }
 
 // Nobody has a better kind than they held or, for a new booking, than they asked for.
-spec fn nobody_goes_up(before: Rack, after: Rack) -> Bool {
+pub spec fn nobody_goes_up(before: Rack, after: Rack) -> Bool {
   every at, now in after.slips {
     held = if at < before.slips.size { before.rooms[before.slips[at].room].kind } else { now.kind }
     not before.ranking.is_upgrade(held, after.rooms[now.room].kind)
@@ -332,6 +332,7 @@ pub fn with_rooms(
       and (result.slips[at].room == was.room or was.status == :expected)
   }
 
+  claim every at, slip in result.slips { slip.room == found[at] }
   claim may_go_up or nobody_goes_up(rack, result)
   claim every at, slip in result.slips { ways.may_take(arrival, at, slip.room) }
 

@@ -132,6 +132,11 @@ pub fn Rack.steps_to(self, at: Size, booked: Str, room: Size) -> Int {
 
 // `wanted` is the slips with a request among them, and `way` has a room for each.
 pub fn Rack.steps_in(self, wanted: [Slip], way: [Size]) -> Int {
+  claim result >= 0
+  claim (result == 0) == every at, slip in wanted {
+    not @ranking.is_upgrade(@kind_held(at, slip.kind), @rooms[way[at]].kind)
+  }
+
   var steps = 0
   for at, slip in wanted { steps += @steps_to(at, slip.kind, way[at]) }
   steps

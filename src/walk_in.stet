@@ -66,6 +66,24 @@ pub fn best_for_walk_in(before: Rack, two_steps: Rack, ready: [Size]) -> Rack? {
     assign.is_way(before, walk_in_for(two_steps.slips[before.slips.size], ready), plan)
   }
 
+  // Nobody goes up if either the two steps or the search for the whole request found a way for
+  // nobody to, and then the walk-in isn't refused.
+  spec is_spared = result is some(plan) and assign.nobody_goes_up(before, plan)
+  claim if two_steps.rooms == before.rooms and assign.nobody_goes_up(before, two_steps) {
+    is_spared
+  }
+
+  claim every assign.place(whole, _) returned verdict {
+    if verdict == :placed and assign.nobody_goes_up(before, whole) { is_spared }
+  }
+
+  // Nor does anyone go up if that search gave up, which is the only reason to refuse.
+  claim if assign.place returned :gave_up {
+    result is none or is_spared
+  } else {
+    result is not none
+  }
+
   stay = two_steps.slips[before.slips.size]
   var slips = copy two_steps.slips
   ways.undo_needless_moves(before.slips, edit slips)
@@ -93,6 +111,9 @@ fn walk_in_for(stay: Slip, ready: [Size]) -> Request {
 
 // Steps up, and then moves.
 fn cost(before: Rack, after: Rack) -> (Int, Int) {
+  claim result.0 >= 0
+  claim if after.rooms == before.rooms { (result.0 == 0) == assign.nobody_goes_up(before, after) }
+
   way = after.slips.map(slip => slip.room)
   (before.steps_in(after.slips, way), before.moves_in(way))
 }

@@ -38,6 +38,10 @@ pub fn openings_in(rooms: [Size], slips: [Slip]) -> List<Opening>? {
 
 // A search may move a guest out of the way of someone who then goes elsewhere.
 pub fn undo_needless_moves(before: [Slip], edit moved: List<Slip>) {
+  claim moved.size == (old moved).size and every at, now in moved {
+    now.room == (old moved)[at].room or now.room == before.get(at)?.room
+  }
+
   var is_settled = false
   while not is_settled {
     is_settled = true
