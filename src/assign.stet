@@ -1,4 +1,5 @@
 // The new room assignment. It pencils a request into the rack, and reshuffles if that clashes.
+import ./auction { max_looks }
 import ./rack { Night, Rack, Slip, is_sound }
 import ./search
 import ./shortcut
@@ -16,8 +17,9 @@ pub type Request =
 
 pub type Verdict = placed | no_room | gave_up
 
-// A booking or a repair that's placed becomes the rack's last slip.
-pub fn place(edit rack: Rack, request: Request) -> Verdict {
+// A booking or a repair that's placed becomes the rack's last slip. `looks` is the limit of each
+// search, which only tests lower.
+pub fn place(edit rack: Rack, request: Request, looks: Int = max_looks) -> Verdict {
   // If a reshuffle can't place everyone, all assignments stay exactly as they were.
   claim if result != :placed { rack == old rack }
 
@@ -65,7 +67,7 @@ pub fn place(edit rack: Rack, request: Request) -> Verdict {
   // solution to the very problem that it was given.
   claim every other: Rack {
     if result == :no_room and is_way(old rack, request, other) {
-      (last search.within_kind(rooms, slips, arrival) returned none
+      (last search.within_kind(rooms, slips, arrival, _) returned none
           and search.is_solution(rooms, slips, arrival, other.slips))
         or (last upgrade.across_kinds(before, wanted, guest, max_steps, _) returned none
           and max_steps is none
@@ -102,9 +104,9 @@ pub fn place(edit rack: Rack, request: Request) -> Verdict {
   }
 
   arrival = arrival_for(request, asker)
-  verdict = reshuffle(edit rack, wanted, asker, arrival, may_go_up: false)
+  verdict = reshuffle(edit rack, wanted, asker, arrival, looks, may_go_up: false)
   if verdict != :no_room or not rack.ranking.lists(wanted[asker].kind) { return verdict }
-  reshuffle(edit rack, wanted, asker, arrival, may_go_up: true)
+  reshuffle(edit rack, wanted, asker, arrival, looks, may_go_up: true)
 }
 
 // The guest who needs a ready room, if the request has one. `asker` is their slip's position.
@@ -121,9 +123,13 @@ fn reshuffle(
   wanted: [Slip],
   asker: Size,
   arrival: Arrival?,
+  looks: Int,
   may_go_up: Bool,
 ) -> Verdict {
-  found = search.best_way(rack, wanted, asker, arrival, may_go_up) catch _ { return :gave_up }
+  found = search.best_way(rack, wanted, asker, arrival, looks, may_go_up) catch _ {
+    return :gave_up
+  }
+
   way = found else return :no_room
   rack = with_rooms(rack, wanted, arrival, may_go_up, way)
   :placed

@@ -4,6 +4,7 @@ part walk_in
 
 import time
 import ./assign { Request }
+import ./auction { max_looks }
 import ./desk { Assigner, Desk, Desks, NightCount, Operation, Reply }
 import ./downgrade
 import ./gaps

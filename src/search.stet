@@ -11,7 +11,7 @@
 // The sweep, the auction and upgrade tell whether there's a way, but may move many guests. The
 // shortcut moves the fewest, but can never tell that there's no way. None of them is proved, so
 // assign.stet checks the way that they find.
-import ./auction
+import ./auction { max_looks }
 import ./pricing { Guest }
 import ./rack { Rack, Slip }
 import ./shortcut
@@ -26,17 +26,19 @@ pub fn best_way(
   wanted: [Slip],
   asker: Size,
   arrival: Arrival?,
+  looks: Int,
   may_go_up: Bool,
 ) -> List<Size>? {
   // This goes first, as it's quick to rule out a full hotel. If it gives up, no way is known, but
   // there may still be a short one.
-  var known: List<Size>? = some(try any_way(rack, wanted, asker, arrival, may_go_up)) catch _ {
-    none
-  }
+  var known: List<Size>? = none
+  {
+    known = try any_way(rack, wanted, asker, arrival, looks, may_go_up)
+  } catch _ {}
 
   var max_steps = if may_go_up { Int.max_value() } else { 0 }
   if may_go_up and known is some(first) {
-    best = upgrade.with_fewest_steps(rack, wanted, arrival, first)
+    best = upgrade.with_fewest_steps(rack, wanted, arrival, first, looks)
     max_steps = rack.steps_in(wanted, best)
     known = best
   }
@@ -49,14 +51,15 @@ fn any_way(
   wanted: [Slip],
   asker: Size,
   arrival: Arrival?,
+  looks: Int,
   may_go_up: Bool,
 ) -> List<Size>? {
   kind = wanted[asker].kind
   if not rack.ranking.lists(kind) {
-    return within_kind(rack.rooms_of_kind(kind), wanted, arrival)
+    return within_kind(rack.rooms_of_kind(kind), wanted, arrival, looks)
   }
 
-  upgrade.across_kinds(rack, wanted, arrival, if may_go_up { none } else { 0 })
+  upgrade.across_kinds(rack, wanted, arrival, if may_go_up { none } else { 0 }, looks)
 }
 
 // What `within_kind` looks for: the same slips with no clash, where only expected guests in `rooms`
@@ -74,9 +77,14 @@ pub spec fn is_solution(rooms: [Size], slips: [Slip], arrival: Arrival?, moved: 
 }
 
 // Returns the room of each slip in a solution, or none if there isn't one.
-pub fn within_kind(rooms: [Size], slips: [Slip], arrival: Arrival? = none) -> List<Size>? {
+pub fn within_kind(
+  rooms: [Size],
+  slips: [Slip],
+  arrival: Arrival? = none,
+  looks: Int = max_looks,
+) -> List<Size>? {
   sweep.find_quickly(rooms, slips, arrival) catch _ {
-    var looks_left = auction.max_looks
+    var looks_left = looks
     guests = sweep.expected_in(rooms, slips).map(slip => Guest { slip })
     auction.allot_rooms([copy rooms], slips, guests, arrival, none, edit looks_left)
   }

@@ -56,8 +56,9 @@ pub fn with_fewest_steps(
   wanted: [Slip],
   arrival: Arrival?,
   take known: List<Size>,
+  looks: Int = max_looks,
 ) -> List<Size> {
-  var puzzle = Puzzle.new(rack, wanted, arrival, max_looks), best = known
+  var puzzle = Puzzle.new(rack, wanted, arrival, looks), best = known
   while rack.steps_in(wanted, best) > 1 {
     fewer = puzzle.solve(rack.steps_in(wanted, best) - 1) catch _ { none }
     best = fewer else break

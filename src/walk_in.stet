@@ -59,7 +59,12 @@ fn Hotel.walk_in_elsewhere(edit self, guest: Str, before: Rack) -> Reply? {
 // those was the best by itself, but the booking may have made way in a room that they then didn't
 // get. Returns the best rack for the whole request, or none if a search gave up and the two steps
 // have an upgrade, which may be needless.
-pub fn best_for_walk_in(before: Rack, two_steps: Rack, ready: [Size]) -> Rack? {
+pub fn best_for_walk_in(
+  before: Rack,
+  two_steps: Rack,
+  ready: [Size],
+  looks: Int = max_looks,
+) -> Rack? {
   require two_steps.slips.size == before.slips.size + 1
   require two_steps.slips[before.slips.size].status == :expected
   claim if result is some(plan) {
@@ -73,7 +78,7 @@ pub fn best_for_walk_in(before: Rack, two_steps: Rack, ready: [Size]) -> Rack? {
     is_spared
   }
 
-  claim every assign.place(whole, _) returned verdict {
+  claim every assign.place(whole, _, _) returned verdict {
     if verdict == :placed and assign.nobody_goes_up(before, whole) { is_spared }
   }
 
@@ -92,7 +97,7 @@ pub fn best_for_walk_in(before: Rack, two_steps: Rack, ready: [Size]) -> Rack? {
   usual = assign.with_rooms(before, before.slips + [stay], arrival, true, way)
 
   var plan = copy before
-  match assign.place(edit plan, walk_in_for(stay, ready)) {
+  match assign.place(edit plan, walk_in_for(stay, ready), looks) {
     :no_room => panic("booking and checking in found a way")
     :gave_up => return if cost(before, usual).0 == 0 { usual } else { none }
     :placed => {}

@@ -3,7 +3,13 @@
 import random
 import time
 import server/scenarios
+import ../assign
+import ../hotel { Hotel }
 import ../main { compare, run, run_old }
+import ../rack { Rack, Slip }
+import ../script
+import ../search
+import ../ways { GaveUp }
 
 with scenarios
 
@@ -104,6 +110,21 @@ fn with_spare_suite(script: Str) -> Text {
   "{header}\nrooms suite 99\nupgrades twin suite\nrepair {rest else panic("both have repairs")}"
 }
 
+// The new desk once it has worked a script, for the tests that lower the searches' limit.
+fn hotel_after(source: Str) -> Hotel {
+  parsed = script.parse(source)
+  var worked = Hotel.open(parsed.rooms, parsed.opening, :reshuffling, parsed.ranking)
+  for step in parsed.steps { _ = worked.apply(step.operation) }
+  worked
+}
+
+fn moves(before: Rack, after: Rack) -> List<Text> {
+  before.slips.filter_map(was => {
+    now = try after.slips.first_where(slip => slip.guest == was.guest and slip.status == :expected)
+    if now.room == was.room { none } else { "{was.guest} to {after.rooms[now.room].number}" }
+  })
+}
+
 test "a long search that ends in time tells a way from a full hotel" {
   set_time_limit(120s)
   expect answer_to_cy(maze(7)).starts_with("room 2; moved Ann from 1 to 2, Zed from 2 to 1, ")
@@ -117,6 +138,19 @@ test "a booking that needs just four moves is granted, however hard the search" 
   set_time_limit(120s)
   expect answer_to_cy(maze(8))
     == "room 2; moved Ann from 1 to 2, Zed from 2 to 1, Bo from 2 to 1, g1 from 1 to 2"
+
+  // With no looks to spend, the search gives up, and only the shortcut can find that way.
+  worked = hotel_after(maze(8).cut_text("book Cy").0)
+  before = worked.rack
+  (start, end) = (worked.today + 22, worked.today + 24)
+  cy = Slip { guest: "Cy", kind: "twin", room: 1, start, end, status: :expected }
+  all_rooms = before.rooms_of_kind("twin")
+  expect search.within_kind(all_rooms, before.slips + [cy], looks: 0) fails GaveUp {}
+
+  var after = copy before
+  expect assign.place(edit after, :book("Cy", "twin", start, end), looks: 0) == :placed
+  expect after.slips.last() == cy
+  expect moves(before, after) == ["Ann to 2", "Zed to 1", "Bo to 1", "g1 to 2"]
 }
 
 test "a search that gives up says so, and moves nobody" {
