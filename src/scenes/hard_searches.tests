@@ -1,5 +1,5 @@
-// What the tool prints for two scripts that were made to be hard. The maze defeats the quick
-// search, and the tangle defeats the auction too.
+// What the new desk does with two scripts that were made to be hard. The maze defeats the
+// sweep, and the tangle defeats the auction too.
 import random
 import time
 import server/scenarios
@@ -9,12 +9,12 @@ import ../main { compare, run, run_old }
 import ../rack { Rack, Slip }
 import ../script
 import ../search
-import ../ways { GaveUp }
+import ../ways { Arrival, GaveUp }
 
 with scenarios
 
-// A script that's hard for the quick search. Its last line, for Cy, can be granted only if Zed
-// leaves room 2. The search places Zed first, and sees its mistake last, so in between it tries the
+// A script that's hard for the sweep. Its last line, for Cy, can be granted only if Zed
+// leaves room 2. The sweep places Zed first, and sees its mistake last, so in between it tries the
 // `decoys` in every order. Each has a different length, and a room with a different repair. So
 // it's left to the auction. Once Zed has checked in, there's no way.
 fn maze(decoys: Int, before_last: Str = "") -> Text {
@@ -62,26 +62,28 @@ fn answer_to_cy(script: Str) -> Text {
   answer.cut('\n').0
 }
 
-// A script that's too hard for any search here. Its 40 rooms are full from the end of one repair to
-// the start of another, and no two repairs end or start together. On each night between, two rooms
-// change guests, so those could trade. Zed is due today in room 1, which is dirty, and only room 2
-// is empty tonight. To put a guest there, some of the trades have to undo that by the end.
-fn tangle(last_lines: Str) -> Text {
+// A script whose rooms are full from the end of one repair to the start of another, where no two
+// repairs end or start together. On each night between, two rooms change guests, so those could
+// trade. Zed is due today in room 1, which is dirty, and only room 2 is empty tonight. To put a
+// guest there, some of the trades have to undo that by the end. At its usual size, it's too hard
+// for any search here. That depends on the seed, so tuning the auction may call for a new one.
+fn tangle(last_lines: Str, room_count: Size = 40, trades: Int = 140) -> Text {
   var rng = random.new(4), numbers = "", repairs = ""
-  var starts = List.filled_by(40, room => if room == 0 { 40 } else { room })
+  var starts = List.filled_by(room_count, room => if room == 0 { room_count } else { room })
   var stays: List<(Int, Int, Int)> = []
-  for night in 41..=180 {
-    first = rng.below(40)
-    for room in [first, (first + 2 + rng.below(37)) % 40] {
+  last_trade = room_count + trades
+  for night in room_count + 1..=last_trade {
+    first = rng.below(room_count)
+    for room in [first, (first + 2 + rng.below(room_count - 3)) % room_count] {
       stays.push((starts[room], room, night))
       starts[room] = night
     }
   }
 
-  for room in 0..40 {
+  for room in 0..room_count {
     numbers.add(" {room + 1}")
-    stays.push((starts[room], room, 181 + room))
-    repairs.add("repair {room + 1} {after_opening(181 + room)} 40\n")
+    stays.push((starts[room], room, last_trade + 1 + room))
+    repairs.add("repair {room + 1} {after_opening(last_trade + 1 + room)} {room_count}\n")
     if room > 1 { repairs.add("repair {room + 1} 2027-01-01 {room}\n") }
   }
 
@@ -95,7 +97,7 @@ fn tangle(last_lines: Str) -> Text {
     rooms twin{numbers}
     {repairs}walkin Di twin 1
     checkout Di
-    book Zed twin 2027-01-01 40
+    book Zed twin 2027-01-01 {room_count}
     {bookings}{last_lines}
     """
 }
@@ -104,10 +106,14 @@ fn after_opening(nights: Int) -> time.Date { time.Date.from_day_number(20_819 + 
 
 const cy_for_zed = "cancel Zed\nrepair 1 2027-01-01 1\nbook Cy twin 2027-01-01 40"
 
-// Adds a suite that stands empty to the maze or the tangle.
-fn with_spare_suite(script: Str) -> Text {
-  (header, rest) = script.cut_text("\nrepair ")
-  "{header}\nrooms suite 99\nupgrades twin suite\nrepair {rest else panic("both have repairs")}"
+// Adds lines to the maze or the tangle, just after its rooms.
+fn with_header(source: Str, lines: Str) -> Text {
+  (header, rest) = source.cut_text("\nrepair ")
+  "{header}\n{lines}\nrepair {rest else panic("both have repairs")}"
+}
+
+fn with_spare_suite(source: Str) -> Text {
+  with_header(source, "rooms suite 99\nupgrades twin suite")
 }
 
 // The new desk once it has worked a script, for the tests that lower the searches' limit.
@@ -222,6 +228,54 @@ test "a walk-in whose check-in gives up says so, and leaves no booking" {
       walkin Zed twin 40: refused, as the search for a reshuffle gave up
       cancel Zed: refused, as there's no open booking in that name
     """)
+}
+
+test "a walk-in whose whole search gives up gets the two steps, if they send nobody up" {
+  set_time_limit(120s)
+  worked = hotel_after(tangle("cancel Zed", room_count: 16, trades: 60))
+  before = worked.rack
+  ready = before.ready_rooms(worked.dirty)
+  (start, end) = (worked.today, worked.today + 16)
+
+  // The auction can solve so small a tangle, but not with no looks to spend.
+  var two_steps = copy before, whole = copy before
+  expect assign.place(edit two_steps, :book("Zed", "twin", start, end)) == :placed
+  expect assign.place(edit two_steps, :ready_room(Arrival { slip: before.slips.size, ready }))
+    == :placed
+  expect assign.place(edit whole, :walk_in("Zed", "twin", start, end, ready), looks: 0) == :gave_up
+  expect hotel.best_for_walk_in(before, two_steps, ready, looks: 0)?.slips == two_steps.slips
+}
+
+// Bo and Cy booked twins, and hold the two doubles. Wolf's booking sends Bo down, and gets the
+// dirty
+// 51. The check-in then sends Wolf up. Cy's going down would have freed 52 instead, but whether
+//     that
+// can be done is the tangle.
+test "a walk-in whose whole search gives up is refused, if the two steps send someone up" {
+  set_time_limit(120s)
+  start = with_header(
+    tangle("""
+      cancel Zed
+      repair 1 2027-01-01 1
+      walkin Ito double 1
+      checkout Ito
+      book Ann twin 2027-01-01 1
+      book Bo twin 2027-01-01 1
+      book Cy twin 2027-01-01 40
+      cancel Ann
+      repair 51 2027-01-02 1
+      """),
+    "rooms double 51 52\nrooms suite 99\nupgrades twin double suite",
+  )
+  expect run("{start}\nbook Wolf double 2027-01-01 1\ncheckin Wolf").contains("""
+      book Wolf double 2027-01-01 1: room 51; moved Bo from 51 to 2
+      checkin Wolf: room 99 (upgrade); moved Wolf from 51 to 99 (upgrade)
+    """)
+
+  // Nothing else changes, down to the chart.
+  refusal = "  walkin Wolf double 1: refused, as the search for a reshuffle gave up\n"
+  output = run("{start}\nwalkin Wolf double 1")
+  expect output.contains(refusal) and output.replace(refusal, "") == run(start)
 }
 
 test "a free suite is only given once it's known that no twin can be" {
