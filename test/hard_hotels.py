@@ -36,6 +36,8 @@ def long_stays(seed, repairs=8):
     for _ in range(repairs):
         lines.append(f"repair {101 + rng.randrange(30)} {day(rng.randrange(60))} {rng.randint(1, 2)}")
     for guest in range(135):
+        # Seed 26 gives the script on which the search once refused g134. That was reported with a
+        # spare draw for each guest, and without it every later date and length would differ.
         rng.random()
         lines.append(f"book g{guest} single {day(rng.randrange(60))} {rng.randint(1, 30)}")
     return lines
